@@ -1,0 +1,18 @@
+# Notes
+
+## Open questions about the spec
+- **Which hedges can a gardener cut?** The spec doesn't say, so any hedge inside the maze can be cut,
+  wherever the gardener stands. With only the hedges beside the gardener, about 3 cuts in 100 sent
+  the rival the long way around in trial games. With any hedge, about 20 in 100 did.
+- **Distances to what?** The preview's distance is the number of steps from each gardener to their
+  own nearest statue, since statues can be collected in any order.
+
+## Rules that must always hold
+1. There's exactly one route between any two squares, so nobody is ever sealed in.
+2. A cut opens the hedge that I chose and closes the oldest passage on the new loop. Nothing else in
+   the maze changes.
+3. The preview tells the truth: the passage that it marks is the one that closes, and the distances
+   that it shows are the ones that we both get.
+4. My rival plays by my rules: up to three steps, never through a hedge, and then one cut.
+5. Only I can collect my statues, by walking onto them, and the first to collect them all wins.
+6. The race starts level: my rival's half of the garden is mine, turned around.
