@@ -10,8 +10,10 @@ pub type Maze { pub readonly passages: List<Edge>, posts: Signposts }
   }
   // The passages are exactly the signposts' links.
   claim every passage in @passages { @posts.links(passage.low, passage.high) }
-  claim every square in 0..square_count {
-    square == @posts.goal or any passage in @passages { passage.joins(square, @posts.next[square]) }
+  claim every a: Square, b: Square {
+    if @posts.links(a, b) {
+      any passage in @passages { passage.joins(a, b) }
+    }
   }
 
 // Whether you can step straight from one square to the other.
@@ -69,4 +71,81 @@ pub fn Maze.route(self, from: Square, to: Square) -> List<Square> {
   }
 
   trail
+}
+
+// Whether a walk along `squares` goes through the passage.
+pub spec fn is_on(passage: Edge, squares: [Square]) -> Bool {
+  any i in 1..squares.size { passage.joins(squares[i - 1], squares[i]) }
+}
+
+// Returns how many steps along `squares` come before the one through the passage.
+fn steps_before(passage: Edge, squares: [Square]) -> Size? {
+  claim (result is not none) == is_on(passage, squares)
+  claim if result is some(i) {
+    i + 1 < squares.size and passage.joins(squares[i], squares[i + 1])
+  }
+
+  for i in 1..squares.size {
+    if passage.joins(squares[i - 1], squares[i]) { return i - 1 }
+  }
+
+  none
+}
+
+// Opens a hedge, which makes a loop with the route between its two sides. The oldest passage on
+// that loop grows shut, and is returned.
+pub fn Maze.cut(edit self, hedge: Edge) -> Edge {
+  proved require @is_hedge(hedge)
+  claim terminates
+  claim never panics
+
+  // The passage that closes is the oldest on the loop.
+  claim (old @passages).first_where(
+    passage => is_on(passage, (old self).route(hedge.low, hedge.high))
+  ) == result
+
+  // The new passage is the youngest, and the others stay open, in the same order.
+  claim @passages == (old @passages).filter(passage => passage != result) + [hedge]
+
+  // The gap that was just cut is never the one that closes.
+  claim not @is_hedge(hedge) and @is_hedge(result) and @passages.size == old @passages.size
+
+  around = @route(hedge.low, hedge.high)
+  prove @connects(around[0], around[1]) and around.size > 2
+  prove any passage in @passages { is_on(passage, around) }
+  position = @passages.find_where(passage => steps_before(passage, around) is not none)
+    else panic("a loop has passages")
+  oldest = @passages[position]
+  last = steps_before(oldest, around) else panic("the oldest passage is on the loop")
+
+  @posts.lead_to(hedge.high)
+  proof signposts.walk_is_trail(@posts, around)
+  @posts.relink(around, last)
+  _ = @passages.remove(position)
+  proof removes_one(old @passages, position)
+  @passages.push(hedge)
+  prove every a: Square, b: Square {
+    if @posts.links(a, b) {
+      any passage in @passages { passage.joins(a, b) }
+    }
+  } by {
+    still_joined(old @passages, oldest, hedge, a, b)
+  }
+
+  oldest
+}
+
+proof fn removes_one(passages: [Edge], position: Size) {
+  require position < passages.size
+  require every j in 0..passages.size {
+    every i in 0..j { passages[i] != passages[j] }
+  }
+
+  claim passages.without(position) == passages.filter(passage => passage != passages[position])
+}
+
+proof fn still_joined(passages: [Edge], closed: Edge, opened: Edge, a: Square, b: Square) {
+  require opened.joins(a, b)
+    or (not closed.joins(a, b) and any passage in passages { passage.joins(a, b) })
+  claim any passage in passages.filter(each => each != closed) + [opened] { passage.joins(a, b) }
 }

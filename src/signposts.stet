@@ -104,6 +104,35 @@ pub fn Signposts.lead_to(edit self, goal: Square) {
   }
 }
 
+// Links the start of a trail to its end, and breaks the circle that this makes after `trail[last]`.
+// Each move of the goal mends the link that the move before it broke.
+pub fn Signposts.relink(edit self, trail: [Square], last: Size) {
+  proved require @is_trail(trail) and has_no_repeats(trail) and trail.size > 2
+  proved require last < trail.size - 1
+  claim every a: Square, b: Square {
+    @links(a, b)
+      == (is_pair(a, b, trail[0], trail[trail.size - 1])
+        or ((old self).links(a, b) and not is_pair(a, b, trail[last], trail[last + 1])))
+  }
+
+  @move_goal(trail[0])
+  for i in 1..last + 1 {
+    invariant @goal == trail[i - 1]
+    invariant every j in i..trail.size - 1 { @next[trail[j]] == trail[j + 1] }
+    invariant every a: Square, b: Square {
+      @links(a, b)
+        == (is_pair(a, b, trail[0], trail[trail.size - 1])
+          or ((old self).links(a, b) and not is_pair(a, b, trail[i - 1], trail[i])))
+    }
+
+    @move_goal(trail[i])
+  }
+}
+
+pub spec fn is_pair(a: Square, b: Square, c: Square, d: Square) -> Bool {
+  (a == c and b == d) or (a == d and b == c)
+}
+
 // Any walk along links that ends at the goal, and visits no square twice, follows the signposts.
 pub proof fn walk_is_trail(posts: Signposts, walk: [Square]) {
   require walk.size > 0 and walk[walk.size - 1] == posts.goal and has_no_repeats(walk)

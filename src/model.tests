@@ -1,0 +1,37 @@
+// A slow, plain maze, written from the spec's words, for tests to compare the real one with. It's
+// just a list of passages, oldest first.
+import ./grid { Edge, Square, square_count }
+
+// Returns the fewest steps from `start` to each square, or none for one that's sealed off.
+pub fn distances(passages: [Edge], start: Square) -> List<Int?> {
+  var found: List<Int?> = List.filled(square_count, none), has_grown = true
+  found[start] = 0
+  while has_grown {
+    has_grown = false
+    for passage in passages {
+      for (from, to) in [(passage.low, passage.high), (passage.high, passage.low)] {
+        if found[from] is some(steps) and steps + 1 < (found[to] else square_count) {
+          found[to] = steps + 1
+          has_grown = true
+        }
+      }
+    }
+  }
+
+  found
+}
+
+// Joining every square with one passage fewer than there are squares leaves no room for a loop.
+pub fn has_one_route_everywhere(passages: [Edge]) -> Bool {
+  passages.size == square_count - 1 and distances(passages, 0).all(steps => steps is not none)
+}
+
+// A passage is on the new loop if closing it seals nobody in.
+pub fn after_cut(passages: [Edge], hedge: Edge) -> List<Edge> {
+  for oldest in passages {
+    rest = passages.filter(passage => passage != oldest) + [hedge]
+    if has_one_route_everywhere(rest) { return rest }
+  }
+
+  panic("the cut made no loop")
+}
