@@ -67,3 +67,8 @@ fn list_edges() -> List<Edge> {
 
   found
 }
+
+// The steps between two squares if there were no hedges.
+pub fn open_distance(a: Square, b: Square) -> Int {
+  (column_of(a) - column_of(b)).abs() + (row_of(a) - row_of(b)).abs()
+}

@@ -47,7 +47,45 @@ pub fn Maze.comb() -> Maze {
   Maze { passages, posts }
 }
 
+// Opens each edge of `plan` in turn. If the plan is a whole maze, its passages push out all of the
+// comb's, which are older. Any other plan still makes a maze, with some of the comb left in it.
+pub fn Maze.from_plan(plan: [Edge]) -> Maze {
+  var maze = Maze.comb()
+  for edge in plan {
+    if maze.passages.find(edge) is some(position) {
+      maze.renew(position)
+    } else {
+      _ = maze.cut(edge)
+    }
+  }
+
+  maze
+}
+
+// Makes a passage the youngest.
+fn Maze.renew(edit self, position: Size) {
+  require position < @passages.size
+
+  passage = @passages.remove(position)
+  proof removes_one(old @passages, position)
+  @passages.push(passage)
+  prove every a: Square, b: Square {
+    if @posts.links(a, b) {
+      any each in @passages { each.joins(a, b) }
+    }
+  } by {
+    still_joined(old @passages, passage, passage, a, b)
+  }
+}
+
 pub fn Maze.is_hedge(self, edge: Edge) -> Bool { not @passages.has(edge) }
+
+// In reading order.
+pub fn Maze.hedges(self) -> List<Edge> {
+  claim every edge in result { @is_hedge(edge) }
+
+  grid.edges.filter(edge => @is_hedge(edge))
+}
 
 // Returns the squares on the way, including both ends.
 pub fn Maze.route(self, from: Square, to: Square) -> List<Square> {

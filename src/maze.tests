@@ -21,11 +21,16 @@ test "a cut closes the oldest passage on its loop, and not an older one elsewher
 test "cuts and routes match a plain model" (choices: [u8; 12], from: Square, to: Square) {
   var maze = Maze.comb()
   for choice in choices {
-    hedges = grid.edges.filter(edge => maze.is_hedge(edge))
+    hedges = maze.hedges()
     hedge = hedges[choice % hedges.size]
     expected = model.after_cut(maze.passages, hedge)
     _ = maze.cut(hedge)
     expect maze.passages == expected
     expect maze.route(from, to).size - 1 == model.distances(expected, from)[to]
   }
+}
+
+test "a plan with loops, repeats or holes still makes a maze" (choices: List<u8>) {
+  plan = choices.map(choice => grid.edges[choice % grid.edges.size])
+  expect model.has_one_route_everywhere(Maze.from_plan(plan).passages)
 }
