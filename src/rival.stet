@@ -1,0 +1,51 @@
+// The program's gardener. It only proposes moves, and the Game decides whether they're allowed.
+import ./game { Game, Gardener }
+import ./grid { Edge, Square }
+import ./maze { Maze }
+import ./preview { Preview }
+
+// `spite` is how much a step added to the other gardener's way counts, beside one saved on its own.
+pub table Temper | spite: Int {
+  gentle         | 0
+  cunning        | 1
+}
+
+pub type Move = step(Square) | cut(Edge)
+
+// Returns a move for whoever's turn it is: a step toward their nearest statue while they have any
+// steps left, and then the cut that suits them best.
+pub fn next_move(race: Game, temper: Temper) -> Move {
+  require race.winner() is none
+
+  if race.steps_left > 0 {
+    return :step(preview.way_to_statue(race.maze, race.gardener(race.turn))[1])
+  }
+
+  best = race.maze.hedges().min_by(hedge => cost_of_cut(race, hedge, temper))
+  :cut(best else panic("a maze always has hedges"))
+}
+
+fn cost_of_cut(race: Game, hedge: Edge, temper: Temper) -> Int {
+  shown = Preview.of(race, hedge) else panic("any hedge can be cut")
+  effort(shown.maze, race.gardener(race.turn))
+    - temper.spite * effort(shown.maze, race.gardener(race.turn.other))
+}
+
+// The nearest statue counts for more than the rest, since the maze will have changed before the
+// gardener sets out for those.
+fn effort(maze: Maze, gardener: Gardener) -> Int {
+  2 * preview.distance(maze, gardener) + tour_steps(maze, gardener)
+}
+
+// The fewest steps that collect every statue, if the maze stayed as it is. Each passage that leads
+// to a statue is walked there and back, apart from those on the way to the farthest one.
+fn tour_steps(maze: Maze, gardener: Gardener) -> Int {
+  var visited = Set<Square>(), farthest = 0
+  for statue in gardener.statues {
+    route = maze.route(gardener.square, statue)
+    visited.extend(route[1..])
+    farthest = max(farthest, route.size - 1)
+  }
+
+  2 * visited.size - farthest
+}

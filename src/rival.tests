@@ -1,0 +1,67 @@
+import ./game { Side }
+
+// Plays both sides, and returns the winner and how many cuts were made.
+fn play_out(seed: u64, yours: Temper, theirs: Temper) -> (Side, Int) {
+  var race = Game.new(seed), cuts = 0
+  loop {
+    if race.winner() is some(side) { return (side, cuts) }
+    match next_move(race, if race.turn == :you { yours } else { theirs }) {
+      :step(to) => expect race.step(to)
+      :cut(hedge) => {
+        expect race.cut(hedge) is not none
+        cuts += 1
+      }
+    }
+
+    expect cuts < 200
+  }
+}
+
+// The first gardener has used up their steps, and no cut could shorten their way.
+fn about_to_cut(other: Gardener) -> Game {
+  var race = Game.on(Maze.comb(), Gardener { square: 14, statues: [10] }, other)
+  expect race.step(13) and race.step(12) and race.step(11)
+  race
+}
+
+test "a tour comes back out of every dead end but the last" {
+  expect tour_steps(Maze.comb(), Gardener { square: 0, statues: [2, 15, 13] }) == 2 + 2 + 5
+}
+
+test "it walks toward its nearest statue" {
+  race = Game.on(
+    Maze.comb(),
+    Gardener { square: 5, statues: [16, 10] },
+    Gardener { square: 98, statues: [88] },
+  )
+  expect next_move(race, :gentle) == :step(6)
+}
+
+test "a cunning gardener sends the other the long way around" {
+  race = about_to_cut(Gardener { square: 77, statues: [78] })
+  :cut(hedge) = next_move(race, :cunning) else panic("it has no steps left")
+  expect Preview.of(race, hedge)?.rival_distance == 21
+}
+
+test "a gentle gardener cuts its own shortcut" {
+  var race = Game.on(
+    Maze.comb(),
+    Gardener { square: 8, statues: [16] },
+    Gardener { square: 77, statues: [78] },
+  )
+  expect race.step(7) and race.step(6) and race.step(5)
+  expect next_move(race, :gentle) == :cut(Edge { low: 5, high: 16 })
+}
+
+test "its moves are all allowed, and its races end" {
+  _ = play_out(u64(each(0..4)), each(Temper.all), each(Temper.all))
+}
+
+test "cunning usually beats gentle, even when it goes second" {
+  var wins = 0
+  for seed in 0..10 {
+    wins += Int(play_out(u64(seed), :gentle, :cunning).0 == :rival)
+  }
+
+  expect wins >= 7
+}
