@@ -72,3 +72,15 @@ fn list_edges() -> List<Edge> {
 pub fn open_distance(a: Square, b: Square) -> Int {
   (column_of(a) - column_of(b)).abs() + (row_of(a) - row_of(b)).abs()
 }
+
+// A place in a picture of the garden, in which squares, edges and corners each take one block. The
+// wall's top left corner is at (0, 0).
+pub data Block { column: Int, row: Int }
+
+pub fn block_of(square: Square) -> Block {
+  Block { column: 2 * column_of(square) + 1, row: 2 * row_of(square) + 1 }
+}
+
+pub fn Edge.block(self) -> Block {
+  Block { column: column_of(@low) + column_of(@high) + 1, row: row_of(@low) + row_of(@high) + 1 }
+}

@@ -6,6 +6,7 @@ import io
 import screen_io { ScreenIo }
 import terminal
 import extra/term_ui as ui
+import ./game { Game }
 import ./view
 
 // A race through a maze where every gap you cut makes another passage close.
@@ -16,9 +17,11 @@ const time_to_stop = 5s
 
 // Takes over the terminal, runs the view until it ends, and then puts the terminal back.
 fn run_on_screen() -> ui.Ending {
-  var state = 0
+  var race = Game.new(u64(Random.below(1_000_000)))
   (ending, received) = terminal.full_screen(time_to_stop, screen => with ScreenIo = screen.io() {
-    ui.run(edit state, (edit _draft, edit provider) => with ui.View = edit provider { view.show() })
+    ui.run(edit race, (edit draft, edit provider) => with ui.View = edit provider {
+      view.show(draft)
+    })
   })
 
   // If a signal stopped the program, it exits by that signal once main has returned.
