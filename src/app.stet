@@ -1,0 +1,118 @@
+// The state of the interface, and what the player can do to it. It knows nothing of keys or time.
+import ./aim { Aim }
+import ./game { Game }
+import ./grid { Direction, Edge, Square }
+import ./preview { Preview }
+import ./rival { Temper }
+
+pub type Phase = walking | aiming | watching | over
+
+// Why the player's last action did nothing.
+pub type Refusal = blocked | no_cut_matters
+
+pub type App {
+  pub readonly seed: u64,
+  pub readonly temper: Temper,
+  pub readonly race: Game,
+  // The race before each step of the player's turn, for taking steps back.
+  earlier: List<Game> = [],
+  // The cut that either gardener is considering.
+  aim: Aim? = none,
+  // The hedge that grew last.
+  pub readonly regrown: Edge? = none,
+  pub readonly refusal: Refusal? = none,
+}
+
+pub fn App.new(seed: u64, temper: Temper) -> App { App { seed, temper, race: Game.new(seed) } }
+
+pub fn App.phase(self) -> Phase {
+  if @race.winner() is not none { return :over }
+  if @race.turn == :rival { return :watching }
+  if @aim is none { :walking } else { :aiming }
+}
+
+pub fn App.preview(self) -> Preview? { Preview.of(@race, try @aim?.hedge) }
+
+// Takes a step, or moves the cursor.
+pub fn App.go(edit self, direction: Direction) {
+  @refusal = none
+  if @phase() == :aiming {
+    @aim = @aim.map(aim => aim.moved(@race.maze, direction))
+  } else if @phase() == :walking {
+    if grid.neighbor(@race.you.square, direction) is some(to) {
+      @walk(to)
+    } else {
+      @refusal = :blocked
+    }
+  }
+}
+
+// Takes a step toward the nearest statue.
+pub fn App.follow_way(edit self) {
+  @refusal = none
+  if @phase() == :walking { @walk(preview.way_to_statue(@race.maze, @race.you)[1]) }
+}
+
+fn App.walk(edit self, to: Square) {
+  before = @race
+  if not @race.step(to) {
+    @refusal = :blocked
+    return
+  }
+
+  @earlier.push(before)
+  if @race.steps_left == 0 and @race.winner() is none { @start_aiming() }
+}
+
+fn App.start_aiming(edit self) {
+  @aim = Aim.nearest(@race.maze, grid.block_of(@race.you.square))
+}
+
+pub fn App.aim_at_next_that_matters(edit self) {
+  if @phase() == :aiming and @aim is some(aim) {
+    if aim.next_that_matters(@race) is some(next) {
+      @aim = next
+    } else {
+      @refusal = :no_cut_matters
+    }
+  }
+}
+
+// Ends the walk early, or makes the cut that's being previewed.
+pub fn App.confirm(edit self) {
+  @refusal = none
+  match @phase() {
+    :walking => @start_aiming()
+    :aiming => @make_cut()
+    :watching | :over => {}
+  }
+}
+
+// Takes back the last step, or the choice to stop walking. A cut can't be taken back.
+pub fn App.take_back(edit self) {
+  @refusal = none
+  if @phase() is :watching | :over { return }
+  stopped_early = @aim is not none and @race.steps_left > 0
+  @aim = none
+  if not stopped_early and @earlier.pop() is some(before) { @race = before }
+}
+
+fn App.make_cut(edit self) {
+  aim = @aim.take() else panic("a cut is previewed first")
+  @regrown = @race.cut(aim.hedge) else panic("the cursor is on a hedge")
+  @earlier.clear()
+}
+
+// Plays one beat of the rival's turn: a step, then a look at its cut, and then the cut itself.
+pub fn App.advance_rival(edit self) {
+  if @phase() != :watching { return }
+  if @aim is not none { return @make_cut() }
+  match rival.next_move(@race, @temper) {
+    :step(to) => if not @race.step(to) { panic("the rival follows a route") }
+    :cut(hedge) => @aim = Aim.at(hedge)
+  }
+}
+
+pub fn App.start_next_race(edit self) {
+  if @phase() == :over { self = App.new(@seed +% 1, @temper) }
+}

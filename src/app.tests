@@ -1,0 +1,105 @@
+import ./game { Gardener }
+import ./maze { Maze }
+import ./model
+
+// On a comb, where you walk along the top row and your rival along the bottom one.
+fn with_statues(take statues: List<Square>) -> App {
+  you = Gardener { square: 0, statues }
+  race = Game.on(Maze.comb(), you, Gardener { square: 98, statues: [88] })
+  App { seed: 7, temper: :cunning, race }
+}
+
+test "the third step leads on to choosing a cut" {
+  var app = with_statues([10])
+  app.go(:right)
+  app.follow_way()
+  expect app.phase() == :walking and app.preview() is none
+  app.go(:right)
+  expect app.phase() == :aiming and app.preview()?.hedge == Edge { low: 3, high: 14 }
+  app.go(:right)
+  expect app.race.you.square == 3 and app.preview()?.hedge == Edge { low: 4, high: 15 }
+}
+
+test "bumping into a hedge or the wall costs nothing" {
+  var app = with_statues([10])
+  app.go(:right)
+  app.go(each(Direction.up, Direction.down))
+  expect app.refusal == :blocked and app.race.steps_left == 2 and app.race.you.square == 1
+  app.go(:left)
+  expect app.refusal is none
+}
+
+test "taking back a step puts back the statue that it collected" {
+  var app = with_statues([3, 10])
+  for _ in 0..3 { app.follow_way() }
+  expect app.race.you.statues == [10]
+  app.take_back()
+  expect app.phase() == :walking and app.race.you == Gardener { square: 2, statues: [3, 10] }
+  for _ in 0..5 { app.take_back() }
+  expect app.race.you.square == 0 and app.race.steps_left == 3
+}
+
+test "you can stop early, and change your mind" {
+  var app = with_statues([10])
+  app.follow_way()
+  app.confirm()
+  expect app.phase() == :aiming
+  app.take_back()
+  expect app.phase() == :walking and app.race.you.square == 1
+}
+
+test "the rival walks, shows its cut and makes it, and none of that can be taken back" {
+  var app = with_statues([10])
+  app.follow_way()
+  app.confirm()
+  app.confirm()
+  for _ in 0..4 { app.advance_rival() }
+  shown = app.preview() else panic("the rival shows its cut")
+  expect app.phase() == :watching and app.race.rival.square == 95
+  app.take_back()
+  app.advance_rival()
+  app.take_back()
+  expect app.phase() == :walking and app.race.you.square == 1
+  expect app.regrown == shown.closes and app.race.maze.passages == shown.maze.passages
+}
+
+test "a new race starts only once this one is won" {
+  var app = with_statues([3])
+  app.start_next_race()
+  for _ in 0..3 { app.follow_way() }
+  expect app.seed == 7 and app.phase() == :over and app.preview() is none
+  app.start_next_race()
+  expect app.seed == 8 and app.phase() == :walking
+}
+
+type Action = go(Direction) | follow_way | next_that_matters | confirm | take_back | rival_beat
+
+test "whatever the player does, the maze changes only as it was previewed" (
+  seed: u64,
+  actions: [Action; 80],
+) {
+  var app = App.new(seed, :cunning)
+  for action in actions {
+    before = app.race
+    shown = app.preview()
+    match action {
+      :go(direction) => app.go(direction)
+      :follow_way => app.follow_way()
+      :next_that_matters => app.aim_at_next_that_matters()
+      :confirm => app.confirm()
+      :take_back => app.take_back()
+      :rival_beat => app.advance_rival()
+    }
+
+    if app.race.turn == before.turn {
+      expect app.race.maze.passages == before.maze.passages
+    } else {
+      expect app.race.maze.passages == shown?.maze.passages
+      expect model.has_one_route_everywhere(app.race.maze.passages)
+    }
+
+    // Nobody is moved by the other gardener's actions.
+    idle = if action == :rival_beat { game.Side.you } else { game.Side.rival }
+    expect app.race.gardener(idle) == before.gardener(idle)
+  }
+}
