@@ -6,7 +6,7 @@ import io
 import screen_io { ScreenIo }
 import terminal
 import extra/term_ui as ui
-import ./game { Game }
+import ./app { App }
 import ./view
 
 // A race through a maze where every gap you cut makes another passage close.
@@ -17,10 +17,10 @@ const time_to_stop = 5s
 
 // Takes over the terminal, runs the view until it ends, and then puts the terminal back.
 fn run_on_screen() -> ui.Ending {
-  var race = Game.new(u64(Random.below(1_000_000)))
+  var state = App.new(u64(Random.below(1_000_000)), :cunning)
   (ending, received) = terminal.full_screen(time_to_stop, screen => with ScreenIo = screen.io() {
-    ui.run(edit race, (edit draft, edit provider) => with ui.View = edit provider {
-      view.show(draft)
+    ui.run(edit state, (edit draft, edit provider) => with ui.View = edit provider {
+      view.show(edit draft)
     })
   })
 

@@ -1,11 +1,84 @@
 // What the screen shows, and what each key does.
 import extra/term_ui as ui
+import extra/tui { Key, Style }
+import ./app { App, Phase, Refusal }
 import ./board
-import ./game { Game }
+import ./grid { Direction }
 
-pub fn show(race: Game) {
-  ui.label("The Hedge Grows Back")
-  ui.canvas(height: :fixed(board.rows), (edit frame) => board.draw(edit frame, race, none, none))
-  if ui.is_pressed(:char('q'), help: "quit") { ui.quit() }
-  ui.key_help()
+// The rival moves slowly enough to follow, and lingers on the preview of its cut.
+const rival_step_time = 250ms
+const rival_preview_time = 1500ms
+
+table keys_for(direction: Direction) -> [Key; 3] {
+  :up    => [:up, :char('w'), :char('k')]
+  :down  => [:down, :char('s'), :char('j')]
+  :left  => [:left, :char('a'), :char('h')]
+  :right => [:right, :char('d'), :char('l')]
+}
+
+table key_hints(phase: Phase) -> Str {
+  :walking  => "Arrows walk · Space follow dots · Enter stop here · u undo"
+  :aiming   => "Arrows aim · Tab next that matters · Enter cut · u undo"
+  :watching => "Space hurry"
+  :over     => "n next garden"
+}
+
+table explanation(refusal: Refusal) -> Str {
+  :blocked        => "There's a hedge in the way."
+  :no_cut_matters => "No cut changes either distance this turn, but you still have to make one."
+}
+
+pub fn show(edit state: App) {
+  handle_keys(edit state)
+  pace_rival(edit state)
+
+  ui.label("The Hedge Grows Back", style: Style { color: :green, bold: true })
+  ui.canvas(height: :fixed(board.rows), (edit frame) => {
+    board.draw(edit frame, state.race, state.preview(), state.regrown)
+  })
+
+  ui.label(status(state), style: Style { bold: true })
+  ui.label("{key_hints(state.phase())} · q quit", style: Style { dim: true })
+}
+
+fn handle_keys(edit state: App) {
+  for direction in Direction.all {
+    for key in keys_for(direction) {
+      if ui.is_pressed(key) { state.go(direction) }
+    }
+  }
+
+  if ui.is_pressed(:char(' ')) {
+    if state.phase() == :watching { state.advance_rival() } else { state.follow_way() }
+  }
+
+  if ui.is_pressed(:tab) { state.aim_at_next_that_matters() }
+  if ui.is_pressed(:enter) { state.confirm() }
+  if ui.is_pressed(:char('u')) or ui.is_pressed(:backspace) { state.take_back() }
+  if ui.is_pressed(:char('n')) { state.start_next_race() }
+  if ui.is_pressed(:char('q')) { ui.quit() }
+}
+
+fn pace_rival(edit state: App) {
+  if state.phase() != :watching { return }
+  is_due = if state.preview() is none {
+    ui.every("rival's step", rival_step_time)
+  } else {
+    ui.after("rival's cut", rival_preview_time)
+  }
+
+  if is_due { state.advance_rival() }
+}
+
+fn status(state: App) -> Text {
+  if state.refusal is some(refusal) { return explanation(refusal) }
+  match state.phase() {
+    :walking =>
+      "Your turn: {state.race.steps_left.with_noun("step", "steps")} left, and then a cut."
+    :aiming => "Choose a hedge to cut."
+    :watching if state.preview() is none => "Your rival is walking."
+    :watching => "Your rival raises the shears."
+    :over if state.race.winner() == :you => "You win! That was your last statue."
+    :over => "Your rival has collected every statue, and wins."
+  }
 }

@@ -1,0 +1,68 @@
+// A Session runs the view with no terminal.
+const right = "\x1b[C"
+
+type Screen { state: App, session: ui.Session }
+
+fn Screen.new(seed: u64) -> Screen {
+  Screen { state: App.new(seed, :cunning), session: ui.Session.new((80, 24)) }
+}
+
+fn Screen.text(edit self) -> Text {
+  edit state = @state
+  @session.render((edit provider) => with ui.View = edit provider { show(edit state) }).text()
+}
+
+fn Screen.press(edit self, keys: Str) -> Text {
+  @session.send_keys(keys)
+  @text()
+}
+
+fn Screen.wait(edit self, time: Duration) -> Text {
+  @session.advance(time)
+  @text()
+}
+
+test "an arrow or its letter takes a step, which can be taken back" {
+  var screen = Screen.new(1)
+  expect screen.press(each(right, "d", "l")).contains("2 steps left")
+  expect screen.state.race.you.square == 1
+  expect screen.press(each("u", "\x7f")).contains("3 steps left")
+}
+
+test "it says why a step did nothing" {
+  var screen = Screen.new(1)
+  expect screen.press("w").contains("There's a hedge in the way.")
+}
+
+test "holding Space walks, and never cuts" {
+  var screen = Screen.new(1)
+  text = screen.press(" ".repeat(10))
+  expect text.contains("Choose a hedge to cut.") and screen.state.race.turn == :you
+}
+
+test "the rival takes its turn at a pace that can be followed" {
+  var screen = Screen.new(1)
+  expect screen.press("   \r").contains("Your rival is walking.")
+  for steps_left in reverse 0..3 {
+    _ = screen.wait(250ms)
+    expect screen.state.race.steps_left == steps_left
+  }
+
+  expect screen.wait(250ms).contains("Your rival raises the shears.")
+  expect screen.wait(1400ms).contains("Your rival raises the shears.")
+  expect screen.wait(100ms).contains("Your turn")
+}
+
+test "Space hurries the rival, and no other key makes its moves" {
+  var screen = Screen.new(1)
+  before = screen.press("   \r")
+  expect screen.press("wasd\t\run") == before
+  expect screen.press("     ").contains("Your turn: 3 steps left")
+}
+
+test "a gardener who never walks loses, and can race again" {
+  var screen = Screen.new(1)
+  while screen.state.phase() != :over { _ = screen.press("\r\r     ") }
+  expect screen.text().contains("Your rival has collected every statue, and wins.")
+  expect screen.press("n").contains("Your turn") and screen.state.seed == 2
+}
