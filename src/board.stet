@@ -21,6 +21,11 @@ pub const cut_mark = Run {
   style: Style { color: black, background: :rgb(255, 140, 0), bold: true },
 }
 
+pub const loop_mark = Run {
+  text: "::",
+  style: Style { color: :rgb(190, 130, 0), background: loop_yellow },
+}
+
 pub const closing_mark = Run {
   text: "XX",
   style: Style { color: white, background: :rgb(215, 20, 20), bold: true },
@@ -90,17 +95,22 @@ pub fn draw(edit frame: Frame, race: Game, shown: Preview?, regrown: Edge?) {
   }
 
   var ground = ground_colors(race.maze)
-  if shown is some(cut) {
-    for square in cut.ring { ground[square] = loop_yellow }
-    put(edit frame, cut.hedge.block(), cut_mark)
-    put(edit frame, cut.closes.block(), closing_mark)
-  }
-
   for square in 0..square_count {
     put(edit frame, block_of(square), Run {
       text: "  ",
       style: Style { background: ground[square] },
     })
+  }
+
+  // Only the loop's squares are marked, so that the ages of its passages still show.
+  if shown is some(cut) {
+    for square in cut.ring {
+      ground[square] = loop_yellow
+      put(edit frame, block_of(square), loop_mark)
+    }
+
+    put(edit frame, cut.hedge.block(), cut_mark)
+    put(edit frame, cut.closes.block(), closing_mark)
   }
 
   draw_ways(edit frame, race, shown?.maze else race.maze, ground)

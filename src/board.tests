@@ -24,12 +24,12 @@ test "the garden has its gardeners, their statues and their ways" {
   ]
 }
 
-test "a preview marks the cut, what closes and the ways after that" {
+test "a preview marks the cut, its loop, what closes and the ways after that" {
   race = on_comb(1, 12)
   expect drawn(race, Preview.of(race, Edge { low: 4, high: 15 }))[1..4] == [
-    "██  XX@@░░• ░░▜▛░░•◦░░  ░░  ░░  ░░  ░░  ░░  ██",
+    "██::XX@@░░•:░░▜▛░░•◦░░  ░░  ░░  ░░  ░░  ░░  ██",
     "██░░██████████████<>██████████████████████████",
-    "██  ░░&&░░ ◦░░ ◦░░▟▙░░  ░░  ░░  ░░  ░░  ░░  ██",
+    "██::░░&&░░:◦░░:◦░░▟▙░░  ░░  ░░  ░░  ░░  ░░  ██",
   ]
 }
 

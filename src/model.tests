@@ -1,5 +1,6 @@
 // A slow, plain maze, written from the spec's words, for tests to compare the real one with. It's
 // just a list of passages, oldest first.
+import ./game { Gardener }
 import ./grid { Edge, Square, square_count }
 
 // Returns the fewest steps from `start` to each square, or none for one that's sealed off.
@@ -19,6 +20,11 @@ pub fn distances(passages: [Edge], start: Square) -> List<Int?> {
   }
 
   found
+}
+
+pub fn steps_to_statue(passages: [Edge], gardener: Gardener) -> Int {
+  steps = distances(passages, gardener.square)
+  gardener.statues.filter_map(statue => steps[statue]).min() else panic("no statue can be reached")
 }
 
 // Joining every square with one passage fewer than there are squares leaves no room for a loop.

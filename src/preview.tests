@@ -18,11 +18,6 @@ test "one cut can be your shortcut and your rival's detour" {
   expect Preview.of(race, Edge { low: 5, high: 6 }) is none
 }
 
-fn model_distance(passages: [Edge], gardener: Gardener) -> Int? {
-  steps = model.distances(passages, gardener.square)
-  gardener.statues.filter_map(statue => steps[statue]).min()
-}
-
 test "previews match a plain model" (seed: u64, choices: [u8; 4]) {
   var race = Game.new(seed)
   for choice in choices {
@@ -31,8 +26,8 @@ test "previews match a plain model" (seed: u64, choices: [u8; 4]) {
     shown = Preview.of(race, hedge) else panic("that's a hedge")
     expected = model.after_cut(race.maze.passages, hedge)
     expect race.maze.passages.filter(passage => not expected.has(passage)) == [shown.closes]
-    expect shown.your_distance == model_distance(expected, race.you)
-    expect shown.rival_distance == model_distance(expected, race.rival)
+    expect shown.your_distance == model.steps_to_statue(expected, race.you)
+    expect shown.rival_distance == model.steps_to_statue(expected, race.rival)
     expect race.cut(hedge) == shown.closes
   }
 }

@@ -4,6 +4,7 @@ import extra/tui { Key, Style }
 import ./app { App, Phase, Refusal }
 import ./board
 import ./grid { Direction }
+import ./sidebar
 
 // The rival moves slowly enough to follow, and lingers on the preview of its cut.
 const rival_step_time = 250ms
@@ -33,8 +34,13 @@ pub fn show(edit state: App) {
   pace_rival(edit state)
 
   ui.label("The Hedge Grows Back", style: Style { color: :green, bold: true })
-  ui.canvas(height: :fixed(board.rows), (edit frame) => {
-    board.draw(edit frame, state.race, state.preview(), state.regrown)
+  shown = state.preview()
+  ui.row(height: :fixed(board.rows), gap: 2, () => {
+    ui.canvas(width: :fixed(board.columns), (edit frame) => {
+      board.draw(edit frame, state.race, shown, state.regrown)
+    })
+
+    sidebar.show(state.race, shown)
   })
 
   ui.label(status(state), style: Style { bold: true })

@@ -1,4 +1,6 @@
 // A Session runs the view with no terminal.
+import ./model
+
 const right = "\x1b[C"
 
 type Screen { state: App, session: ui.Session }
@@ -20,6 +22,12 @@ fn Screen.press(edit self, keys: Str) -> Text {
 fn Screen.wait(edit self, time: Duration) -> Text {
   @session.advance(time)
   @text()
+}
+
+// The words after a gardener's name in the sidebar. Row 0 is the score, and row 1 the distances.
+fn figures(text: Str, name: Str, row: Size) -> Text {
+  rows = text.lines().filter_map(line => line.cut_text(name).1)
+  rows[row].words().list().join(" ")
 }
 
 test "an arrow or its letter takes a step, which can be taken back" {
@@ -64,5 +72,29 @@ test "a gardener who never walks loses, and can race again" {
   var screen = Screen.new(1)
   while screen.state.phase() != :over { _ = screen.press("\r\r     ") }
   expect screen.text().contains("Your rival has collected every statue, and wins.")
+  expect figures(screen.text(), "@@ You", 0) == "0 of 5 __ __ __ __ __"
+  expect figures(screen.text(), "&& Rival", 0) == "5 of 5 ▜▛ ▜▛ ▜▛ ▜▛ ▜▛"
   expect screen.press("n").contains("Your turn") and screen.state.seed == 2
+}
+
+test "the preview's distances are those before and after the cut" (seed: u64, moves: [u8; 6]) {
+  var screen = Screen.new(seed)
+  _ = screen.press("   ")
+  for move in moves { _ = screen.press(["w", "a", "s", "d", "\t"][move % 5]) }
+  text = screen.text()
+  before = screen.state.race
+  _ = screen.press("\r")
+  for (name, gardener) in [("@@ You", before.you), ("&& Rival", before.rival)] {
+    now = model.steps_to_statue(before.maze.passages, gardener)
+    then = model.steps_to_statue(screen.state.race.maze.passages, gardener)
+    verdict = if then < now {
+      "{now - then} fewer"
+    } else if then > now {
+      "{then - now} more"
+    } else {
+      "the same"
+    }
+
+    expect figures(text, name, 1) == "{now} → {then} {verdict}"
+  }
 }
