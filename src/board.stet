@@ -9,9 +9,9 @@ import ./preview { Preview }
 pub const columns = 2 * (2 * grid.width + 1)
 pub const rows = 2 * grid.height + 1
 
-const hedge_green: Color = :rgb(28, 92, 44)
-const fresh_green: Color = :rgb(96, 190, 70)
-const moss: Color = :rgb(70, 100, 40)
+const hedge_green: Color = :rgb(12, 92, 20)
+const fresh_green: Color = :rgb(95, 215, 60)
+const moss: Color = :rgb(95, 95, 0)
 const loop_yellow: Color = :rgb(255, 214, 64)
 const white: Color = :rgb(255, 255, 255)
 const black: Color = :rgb(0, 0, 0)
@@ -23,7 +23,7 @@ pub const cut_mark = Run {
 
 pub const loop_mark = Run {
   text: "::",
-  style: Style { color: :rgb(190, 130, 0), background: loop_yellow },
+  style: Style { color: :rgb(175, 135, 0), background: loop_yellow },
 }
 
 pub const closing_mark = Run {
@@ -65,12 +65,12 @@ pub fn way_mark(side: Side, ground: Color = gravel(0)) -> Run {
 // An age is how many passages are younger.
 pub const oldest_age = square_count - 2
 
-// Gravel darkens as it ages.
+// Gravel darkens as it ages. It's gray because a terminal with 256 colors has many grays, and would
+// turn the shades of a warmer color into pinks and greens.
 fn gravel(age: Int) -> Color {
-  :rgb(fade(255, 140, age), fade(248, 116, age), fade(222, 76, age))
+  level = u8(255 - 125 * age / oldest_age)
+  :rgb(level, level, level)
 }
-
-fn fade(young: Int, aged: Int, age: Int) -> u8 { u8(young + (aged - young) * age / oldest_age) }
 
 // Weeds come up in a passage as it ages.
 pub fn passage_mark(age: Int) -> Run {
