@@ -1,4 +1,4 @@
-// hedge
+// hedge [--garden NUMBER] [--rival gentle|cunning]
 //
 // Plays The Hedge Grows Back on the terminal until the user quits.
 import cli
@@ -7,17 +7,25 @@ import screen_io { ScreenIo }
 import terminal
 import extra/term_ui as ui
 import ./app { App }
+import ./rival { Temper }
 import ./view
 
 // A race through a maze where every gap you cut makes another passage close.
-data Options is cli.Cli {}
+data Options {
+  garden: u64?,              // play this garden, and not a random one
+  rival: Temper = :cunning,  // a gentle rival doesn't try to slow you down
+}
+
+Options is cli.Cli { garden as "--garden NUMBER", rival as "--rival" }
+
+// A random garden's number is short enough to note down.
+const random_gardens = 1_000_000
 
 // How long the program has to finish after a signal such as SIGTERM.
 const time_to_stop = 5s
 
 // Takes over the terminal, runs the view until it ends, and then puts the terminal back.
-fn run_on_screen() -> ui.Ending {
-  var state = App.new(u64(Random.below(1_000_000)), :cunning)
+fn run_on_screen(edit state: App) -> ui.Ending {
   (ending, received) = terminal.full_screen(time_to_stop, screen => with ScreenIo = screen.io() {
     ui.run(edit state, (edit draft, edit provider) => with ui.View = edit provider {
       view.show(edit draft)
@@ -30,8 +38,11 @@ fn run_on_screen() -> ui.Ending {
 }
 
 fn main() -> u8 {
-  _ = cli.read<Options>("hedge") catch e { return cli.report(e) }
-  ending = run_on_screen() catch e { return io.report(1, "hedge: can't use the terminal: {e}") }
+  options = cli.read<Options>("hedge") catch e { return cli.report(e) }
+  var state = App.new(options.garden else u64(Random.below(random_gardens)), options.rival)
+  ending = run_on_screen(edit state) catch e {
+    return io.report(1, "hedge: can't use the terminal: {e}")
+  }
 
   match ending {
     :quit => 0

@@ -35,3 +35,17 @@ test "it says so if there's no terminal" {
   Terminal.attached = false
   expect main() == 1 and Log.lines.any(line => line.contains("can't use the terminal"))
 }
+
+test "the command line chooses the garden and the rival" {
+  run_as_written()
+  Env.arguments = ["--garden", "18446744073709551615", "--rival", "gentle"]
+  Stdin.after(1s, "q")
+  expect main() == 0 and Stdout.out.contains("garden 18446744073709551615, gentle rival")
+}
+
+test "a garden or a rival that doesn't exist is refused" {
+  Env.arguments = [
+    each("--garden=-1", "--garden=18446744073709551616", "--garden=x", "--rival=kind"),
+  ]
+  expect main() == 2 and Stdout.out.is_empty()
+}

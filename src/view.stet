@@ -33,7 +33,11 @@ pub fn show(edit state: App) {
   handle_keys(edit state)
   pace_rival(edit state)
 
-  ui.label("The Hedge Grows Back", style: Style { color: :green, bold: true })
+  ui.row(gap: 2, () => {
+    ui.label("The Hedge Grows Back", style: Style { color: :green, bold: true })
+    ui.label("garden {state.seed}, {state.temper.name} rival", style: Style { dim: true })
+  })
+
   shown = state.preview()
   ui.row(height: :fixed(board.rows), gap: 2, () => {
     ui.canvas(width: :fixed(board.columns), (edit frame) => {
