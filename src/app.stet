@@ -21,6 +21,7 @@ pub type App {
   // The hedge that grew last.
   pub readonly regrown: Edge? = none,
   pub readonly refusal: Refusal? = none,
+  pub is_reading_rules: Bool = false,
 }
 
 pub fn App.new(seed: u64, temper: Temper) -> App { App { seed, temper, race: Game.new(seed) } }

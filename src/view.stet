@@ -10,6 +10,17 @@ import ./sidebar
 const rival_step_time = 250ms
 const rival_preview_time = 1500ms
 
+const rules: List<Text> = [
+  "Walk onto all five of your statues, in any order, before your rival collects theirs.",
+  "On your turn, take up to three steps, and then cut any one hedge in the garden. That makes a "
+    + "loop, and the oldest passage on the loop grows shut. So there's always exactly one route "
+    + "between any two squares.",
+  "A good cut is a shortcut for you, a detour for your rival, or both. As you aim, the garden "
+    + "shows what would close, and how far you'd each have to go. Tab skips to the next cut that "
+    + "changes either distance.",
+  "You can use w, a, s and d, or h, j, k and l, in place of the arrows.",
+]
+
 table keys_for(direction: Direction) -> [Key; 3] {
   :up    => [:up, :char('w'), :char('k')]
   :down  => [:down, :char('s'), :char('j')]
@@ -48,7 +59,22 @@ pub fn show(edit state: App) {
   })
 
   ui.label(status(state), style: Style { bold: true })
-  ui.label("{key_hints(state.phase())} · q quit", style: Style { dim: true })
+  ui.label("{key_hints(state.phase())} · ? rules · q quit", style: Style { dim: true })
+  if state.is_reading_rules { show_rules(edit state) }
+}
+
+fn show_rules(edit state: App) {
+  ui.dialog("rules", "How to play", width: :fixed(66), gap: 1, () => {
+    for paragraph in rules { ui.text(paragraph) }
+    if ui.is_pressed(:escape, help: "back to the race")
+        or ui.is_pressed(:enter)
+        or ui.is_pressed(:char('?')) {
+      state.is_reading_rules = false
+    }
+
+    if ui.is_pressed(:char('q'), help: "quit") { ui.quit() }
+    ui.key_help()
+  })
 }
 
 fn handle_keys(edit state: App) {
@@ -66,11 +92,12 @@ fn handle_keys(edit state: App) {
   if ui.is_pressed(:enter) { state.confirm() }
   if ui.is_pressed(:char('u')) or ui.is_pressed(:backspace) { state.take_back() }
   if ui.is_pressed(:char('n')) { state.start_next_race() }
+  if ui.is_pressed(:char('?')) { state.is_reading_rules = true }
   if ui.is_pressed(:char('q')) { ui.quit() }
 }
 
 fn pace_rival(edit state: App) {
-  if state.phase() != :watching { return }
+  if state.phase() != :watching or state.is_reading_rules { return }
   is_due = if state.preview() is none {
     ui.every("rival's step", rival_step_time)
   } else {

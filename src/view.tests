@@ -98,3 +98,12 @@ test "the preview's distances are those before and after the cut" (seed: u64, mo
     expect figures(text, name, 1) == "{now} → {then} {verdict}"
   }
 }
+
+test "the race waits while the rules are open" {
+  var screen = Screen.new(1)
+  before = screen.press(each("", "   \r"))
+  expect screen.press("?").contains("How to play")
+  _ = screen.press("d ")
+  _ = screen.wait(5s)
+  expect screen.press(each("\x1b", "\r", "?")) == before
+}
