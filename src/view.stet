@@ -10,6 +10,10 @@ import ./sidebar
 const rival_step_time = 250ms
 const rival_preview_time = 1500ms
 
+const sidebar_gap = 2
+const min_columns = board.columns + sidebar_gap + sidebar.columns
+const min_rows = board.rows + 3  // with the title, the status and the keys
+
 const rules: List<Text> = [
   "Walk onto all five of your statues, in any order, before your rival collects theirs.",
   "On your turn, take up to three steps, and then cut any one hedge in the garden. That makes a "
@@ -41,6 +45,19 @@ table explanation(refusal: Refusal) -> Str {
 }
 
 pub fn show(edit state: App) {
+  ui.with_size((columns, rows) => {
+    if columns >= min_columns and rows >= min_rows { return show_race(edit state) }
+
+    // Part of a preview would mislead, so the race waits until all of it fits.
+    ui.text(
+      "The garden needs {min_columns} columns and {min_rows} rows. Make the window larger, or press q to quit."
+    )
+  })
+
+  if ui.is_pressed(:char('q')) { ui.quit() }
+}
+
+fn show_race(edit state: App) {
   handle_keys(edit state)
   pace_rival(edit state)
 
@@ -50,7 +67,7 @@ pub fn show(edit state: App) {
   })
 
   shown = state.preview()
-  ui.row(height: :fixed(board.rows), gap: 2, () => {
+  ui.row(height: :fixed(board.rows), gap: sidebar_gap, () => {
     ui.canvas(width: :fixed(board.columns), (edit frame) => {
       board.draw(edit frame, state.race, shown, state.regrown)
     })
@@ -93,7 +110,6 @@ fn handle_keys(edit state: App) {
   if ui.is_pressed(:char('u')) or ui.is_pressed(:backspace) { state.take_back() }
   if ui.is_pressed(:char('n')) { state.start_next_race() }
   if ui.is_pressed(:char('?')) { state.is_reading_rules = true }
-  if ui.is_pressed(:char('q')) { ui.quit() }
 }
 
 fn pace_rival(edit state: App) {

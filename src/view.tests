@@ -107,3 +107,29 @@ test "the race waits while the rules are open" {
   _ = screen.wait(5s)
   expect screen.press(each("\x1b", "\r", "?")) == before
 }
+
+test "the race waits while the window is too small" {
+  var screen = Screen.new(1)
+  before = screen.press(each("", "   \r", "?"))
+  screen.session.resize(each((79, 24), (80, 21)))
+  expect screen.text().contains("needs 80 columns and 22 rows")
+  _ = screen.press("d \r")
+  _ = screen.wait(5s)
+  screen.session.resize((80, 24))
+  expect screen.text() == before
+}
+
+test "nothing is cut off in the smallest window" {
+  var screen = Screen.new(1)
+  screen.session.resize((80, 22))
+  text = screen.press(each("", "   \t", "   \r    ", "?"))
+  expect text.contains("q quit") and not text.contains("…")
+}
+
+test "q quits from every screen" {
+  var screen = Screen.new(1)
+  _ = screen.press(each("", "   ", "   \r", "?"))
+  screen.session.resize(each((80, 24), (1, 1)))
+  _ = screen.press("q")
+  expect screen.session.has_quit()
+}
