@@ -77,6 +77,27 @@ test "a gardener who never walks loses, and can race again" {
   expect screen.press("n").contains("Your turn") and screen.state.seed == 2
 }
 
+// Presses Tab, and reads the player's distance after that cut.
+fn Screen.next_offer(edit self) -> Int {
+  row = figures(@press("\t"), "@@ You", 1)
+  row.words().list()[2].to_int() else panic("there's no preview")
+}
+
+test "a player who follows the dots and takes the best shortcuts can win" {
+  var screen = Screen.new(1)
+  screen.state = App.new(1, :gentle)
+  while screen.state.phase() != :over {
+    _ = screen.press(" ")
+    if screen.state.phase() != :aiming { continue }
+    offers = List.filled_by(20, _ => screen.next_offer())
+    while screen.next_offer() != offers.min() {}
+    _ = screen.press("\r")
+  }
+
+  expect screen.text().contains("You win!")
+  expect figures(screen.text(), "@@ You", 0) == "5 of 5 ▟▙ ▟▙ ▟▙ ▟▙ ▟▙"
+}
+
 test "the preview's distances are those before and after the cut" (seed: u64, moves: [u8; 6]) {
   var screen = Screen.new(seed)
   _ = screen.press("   ")
