@@ -6,6 +6,8 @@
   the rival the long way around in trial games. With any hedge, about 20 in 100 did.
 - **Distances to what?** The preview's distance is the number of steps from each gardener to their
   own nearest statue, since statues can be collected in any order.
+- **Can a gardener skip the cut?** No. You may walk fewer than three steps, or none, but only a cut
+  ends a turn.
 
 ## Rules that must always hold
 1. There's exactly one route between any two squares, so nobody is ever sealed in.
@@ -16,3 +18,13 @@
 4. My rival plays by my rules: up to three steps, never through a hedge, and then one cut.
 5. Only I can collect my statues, by walking onto them, and the first to collect them all wins.
 6. The race starts level: my rival's half of the garden is mine, turned around.
+
+## Other rules
+- You always go first, from the top left. The last statue wins at once, with no cut and no reply.
+- No two passages are the same age. A new garden's ages are shuffled, with each passage next in age
+  to its opposite.
+- Gardeners don't block each other, and neither do their statues. The outer wall can't be cut.
+- Bumping into a hedge doesn't use up a step.
+- Taking back a step puts back any statue that it collected. A cut can't be taken back.
+- The rival previews its cut for a moment before it makes it.
+- The race waits while the rules are open or the window is too small. It isn't saved when you quit.

@@ -1,3 +1,85 @@
 # The Hedge Grows Back
 
-A race through a maze where every gap you cut makes another passage close. SPEC.md has the idea.
+A race through a hedge maze, in your terminal. Collect your five statues before the program's
+gardener collects theirs. On a turn you walk up to three steps, and then cut any one hedge. That
+makes a loop, and the oldest passage on the loop grows shut, perhaps sending your rival the long way
+around. Every cut is previewed before you make it.
+
+    stet build
+    tmp/main
+    tmp/main --garden 7 --rival gentle
+
+A garden's number always gives the same maze. A `gentle` rival only cuts shortcuts for itself, and
+the usual `cunning` one also tries to slow you down. The window needs 80 columns and 22 rows.
+
+This is the last example after Space three times and Tab, without its colors:
+
+```text
+The Hedge Grows Back  garden 7, gentle rival
+██████████████████████████████████████████████  Statues collected
+██::,,::░░::██      ░░  ,,  ██  ,,  ░░      ██  @@ You    1 of 5  ▟▙ __ __ __ __
+██ ,██████ ,██████████████░░██ ,██████████,,██  && Rival  0 of 5  __ __ __ __ __
+██::██  ██::  ::░░▜▛ ,      ██  ,,  ██  ██▜▛██
+██  ██,,██████████ ,██████████,,██████ ,██░░██  Steps to the nearest statue
+██::,,   ,  ██  ██::██      ██  ██  ░░  ██  ██            now  after this cut
+██ ,██████████,,██,,██████ ,██░░██,,██████  ██  @@ You     13  →  4  9 fewer
+██@@██▜▛    ░░  ██::  ::██  ,,  ██  ██      ██  && Rival    3  →  3  the same
+██<>██░░██████  ██████  ██░░██████░░██████ ,██
+██•: ,   ,  ██  ██▜▛  ::  ▟▙██  ██   ,   ,  ██  ▟▙ your statues, • the way
+██ ,██████░░██████░░██  ██████  ██████░░██████  ▜▛ rival's statues, ◦ the way
+██•:    ██  ██::,,::██   ,  ██  ░░    ▟▙██▜▛██  <> the hedge to cut
+██  ██████,,██XX██ ,██████,,██,,██████████ ,██  :: the loop that it makes
+██•:██  ░░  ██::██      ██  ██  ██   ,  ,, ◦██  XX oldest on the loop: it closes
+██░░██ ,██████,,██████████ ,██████████,,██  ██  ▓▓ the hedge that grew last
+██▟▙██  ██  ,,::██      ,,▟▙░░      ██  ██ ◦██
+██,,██████████ ,██░░██████████████ ,██████ ,██  Passages darken with age
+██::  ::░░::,,::██  ,,  ░░      ██  ░░  ,,&&██  young      , ,,,,,░░░░ old
+██████████████████████████████████████████████
+Choose a hedge to cut.
+Arrows aim · Tab next that matters · Enter cut · u undo · ? rules · q quit
+```
+
+| Key | What it does |
+|-|-|
+| Arrows, `wasd` or `hjkl` | Walk, or move the cursor from hedge to hedge |
+| Space | Take a step toward your nearest statue, or hurry your rival |
+| Enter | Stop walking early, or make the cut |
+| Tab | Skip to the next cut that changes either distance |
+| `u` or Backspace | Take back a step of this turn |
+| `n` | Go on to the next garden, once the race is over |
+| `?` | Show the rules |
+| `q` | Quit |
+
+## What's proved
+- In every maze, new or after any cuts, there's exactly one route between any two squares.
+- A cut opens the chosen hedge as the youngest passage, and closes the oldest passage on the new
+  loop. Every other passage stays open, in the same order of age.
+- The preview works out the same closing passage and the same maze as the real cut, and each
+  gardener's true distance to their nearest statue in that maze. Drawing it is only tested.
+- Each gardener gets three steps at most, only through passages, and a cut ends their turn. A step
+  collects the walker's own statue on that square, and no other. The race stops just when someone
+  has no statues left, and they win. Taking a step back is only tested.
+
+These rest on two one-line definitions, `Edge.joins` and `Maze.is_hedge`.
+
+## What's only tested
+- A new garden, with its statues, is the same from both sides.
+- The keys, the cursor, the shading and the rest of the screen. That includes that Enter makes the
+  cut that was previewed, and that the distances on the screen match a plain model's.
+- The rival's choices, and that its races come to an end. That each of its moves is allowed is also
+  checked as it's made.
+
+## The files in src/
+| File | What it has |
+|-|-|
+| grid.stet | Squares, and the edges between them |
+| signposts.stet | The tree that gives the maze its one route |
+| maze.stet | Passages by age, routes and cuts |
+| planting.stet | Random gardens |
+| game.stet | Turns, statues and the winner |
+| preview.stet | Distances, and what a cut would do to them |
+| rival.stet | The program's gardener |
+| aim.stet, app.stet | The cursor, and the state of the interface |
+| board.stet, sidebar.stet, view.stet | The screen and its keys |
+| main.stet | The command line and the terminal |
+| model.tests | The plain maze that tests compare with |
