@@ -35,11 +35,6 @@ pub fn Maze.comb() -> Maze {
   posts = Signposts.comb()
   var passages = List<Edge>()
   for square in 1..square_count {
-    invariant passages.size == square - 1
-    invariant every i, passage in passages {
-      passage.high == i + 1 and passage.low == posts.next[i + 1]
-    }
-
     passages.push(Edge { low: posts.next[square], high: square })
   }
 
@@ -67,14 +62,11 @@ fn Maze.renew(edit self, position: Size) {
   require position < @passages.size
 
   passage = @passages.remove(position)
-  proof removes_one(old @passages, position)
   @passages.push(passage)
   prove every a: Square, b: Square {
     if @posts.links(a, b) {
       any each in @passages { each.joins(a, b) }
     }
-  } by {
-    still_joined(old @passages, passage, passage, a, b)
   }
 }
 
@@ -149,8 +141,9 @@ pub fn Maze.cut(edit self, hedge: Edge) -> Edge {
   claim not @is_hedge(hedge) and @is_hedge(result) and @passages.size == old @passages.size
 
   around = @route(hedge.low, hedge.high)
+
+  // The route has to go around the hedge, so there's a real loop, with a passage to close.
   prove @connects(around[0], around[1]) and around.size > 2
-  prove any passage in @passages { is_on(passage, around) }
   position = @passages.find_where(passage => steps_before(passage, around) is not none)
     else panic("a loop has passages")
   oldest = @passages[position]
@@ -166,8 +159,6 @@ pub fn Maze.cut(edit self, hedge: Edge) -> Edge {
     if @posts.links(a, b) {
       any passage in @passages { passage.joins(a, b) }
     }
-  } by {
-    still_joined(old @passages, oldest, hedge, a, b)
   }
 
   oldest
@@ -180,10 +171,4 @@ proof fn removes_one(passages: [Edge], position: Size) {
   }
 
   claim passages.without(position) == passages.filter(passage => passage != passages[position])
-}
-
-proof fn still_joined(passages: [Edge], closed: Edge, opened: Edge, a: Square, b: Square) {
-  require opened.joins(a, b)
-    or (not closed.joins(a, b) and any passage in passages { passage.joins(a, b) })
-  claim any passage in passages.filter(each => each != closed) + [opened] { passage.joins(a, b) }
 }

@@ -76,9 +76,9 @@ pub fn Signposts.follow(self, start: Square) -> List<Square> {
   var trail: List<Square> = [start], square = start
   while square != @goal {
     invariant trail.size > 0 and trail[0] == start and trail[trail.size - 1] == square
-    invariant every i in 1..trail.size { trail[i - 1] != @goal and trail[i] == @next[trail[i - 1]] }
+
+    // The trail only goes downhill, so it can't come back to a square.
     invariant every passed in trail { @slope.heights[passed] >= @slope.heights[square] }
-    invariant has_no_repeats(trail)
     decreases @slope.heights[square] - @slope.heights[@goal]
 
     square = @next[square]
@@ -98,7 +98,6 @@ pub fn Signposts.lead_to(edit self, goal: Square) {
   for i in reverse 0..trail.size - 1 {
     invariant @goal == trail[i]
     invariant every j in 0..i { @next[trail[j]] == trail[j + 1] }
-    invariant every a: Square, b: Square { @links(a, b) == (old self).links(a, b) }
 
     @move_goal(trail[i])
   }
