@@ -22,7 +22,19 @@ pub fn distances(passages: [Edge], start: Square) -> List<Int?> {
   found
 }
 
+pub const squares: List<Square> = List.filled_by(square_count, square => square)
+
+// Returns the squares on the way from one to the other, including both, in reading order.
+pub fn squares_between(passages: [Edge], a: Square, b: Square) -> List<Square> {
+  from_a = distances(passages, a)
+  from_b = distances(passages, b)
+  squares.filter(square => {
+    from_a[square] is some(there) and from_b[square] is some(rest) and there + rest == from_a[b]
+  })
+}
+
 pub fn steps_to_statue(passages: [Edge], gardener: Gardener) -> Int {
+  if gardener.statues.is_empty() { return 0 }
   steps = distances(passages, gardener.square)
   gardener.statues.filter_map(statue => steps[statue]).min() else panic("no statue can be reached")
 }

@@ -1,34 +1,7 @@
-// A Session runs the view with no terminal.
 import ./model
+import ./screens { Screen, figures }
 
 const right = "\x1b[C"
-
-type Screen { state: App, session: ui.Session }
-
-fn Screen.new(seed: u64) -> Screen {
-  Screen { state: App.new(seed, :cunning), session: ui.Session.new((80, 24)) }
-}
-
-fn Screen.text(edit self) -> Text {
-  edit state = @state
-  @session.render((edit provider) => with ui.View = edit provider { show(edit state) }).text()
-}
-
-fn Screen.press(edit self, keys: Str) -> Text {
-  @session.send_keys(keys)
-  @text()
-}
-
-fn Screen.wait(edit self, time: Duration) -> Text {
-  @session.advance(time)
-  @text()
-}
-
-// The words after a gardener's name in the sidebar. Row 0 is the score, and row 1 the distances.
-fn figures(text: Str, name: Str, row: Size) -> Text {
-  rows = text.lines().filter_map(line => line.cut_text(name).1)
-  rows[row].words().list().join(" ")
-}
 
 test "an arrow or its letter takes a step, which can be taken back" {
   var screen = Screen.new(1)
@@ -84,8 +57,7 @@ fn Screen.next_offer(edit self) -> Int {
 }
 
 test "a player who follows the dots and takes the best shortcuts can win" {
-  var screen = Screen.new(1)
-  screen.state = App.new(1, :gentle)
+  var screen = Screen.new(1, :gentle)
   while screen.state.phase() != :over {
     _ = screen.press(" ")
     if screen.state.phase() != :aiming { continue }

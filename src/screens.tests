@@ -1,0 +1,72 @@
+// Runs the view with no terminal, and reads the screen back as a player would. It has its own idea
+// of where things are drawn, so that it doesn't share the drawing code's mistakes.
+import extra/term_ui as ui
+import extra/tui { Color, Frame, Run }
+import ./app { App }
+import ./grid { Edge, Square }
+import ./rival { Temper }
+import ./view
+
+pub data Screen { state: App, session: ui.Session }
+
+pub fn Screen.new(seed: u64, temper: Temper = :cunning) -> Screen {
+  Screen { state: App.new(seed, temper), session: ui.Session.new((80, 24)) }
+}
+
+fn Screen.frame(edit self) -> Frame {
+  edit state = @state
+  @session.render((edit provider) => with ui.View = edit provider { view.show(edit state) })
+}
+
+pub fn Screen.text(edit self) -> Text { @frame().text() }
+
+pub fn Screen.press(edit self, keys: Str) -> Text {
+  @session.send_keys(keys)
+  @text()
+}
+
+pub fn Screen.wait(edit self, time: Duration) -> Text {
+  @session.advance(time)
+  @text()
+}
+
+// The words after a gardener's name in the sidebar. Row 0 is the score, and row 1 the distances.
+pub fn figures(text: Str, name: Str, row: Size) -> Text {
+  rows = text.lines().filter_map(line => line.cut_text(name).1)
+  rows[row].words().list().join(" ")
+}
+
+// The whole screen at one moment. `cells` has a run for each character, by row and then by column.
+pub type Picture { pub text: Text, cells: List<List<Run>> }
+
+pub fn Screen.picture(edit self) -> Picture {
+  frame = @frame()
+  cells = frame.runs().map(row => row.flat_map(run => {
+    run.text.char_list().map(character => Run { text: "{character}", style: run.style })
+  }))
+
+  Picture { text: frame.text(), cells }
+}
+
+// The two characters that are halfway between two squares, in the style of the first character. The
+// title and the wall are above the top row of squares.
+fn Picture.between(self, a: Square, b: Square) -> Run {
+  row = @cells[2 + a / 11 + b / 11]
+  column = 2 * (1 + a % 11 + b % 11)
+  Run { text: row[column].text + row[column + 1].text, style: row[column].style }
+}
+
+pub fn Picture.on_square(self, square: Square) -> Run { @between(square, square) }
+pub fn Picture.on_edge(self, edge: Edge) -> Run { @between(edge.low, edge.high) }
+
+pub fn Picture.edges_marked(self, mark: Str) -> List<Edge> {
+  grid.edges.filter(edge => @on_edge(edge).text == mark)
+}
+
+pub fn Picture.status(self) -> Str { @text.lines()[20].trim() }
+
+// The color of the distance that a preview gives to the gardener with this name.
+pub fn Picture.news_color(self, name: Str) -> Color? {
+  row = try @text.lines().find_where(line => line.contains(name) and line.contains("→"))
+  @cells[row].last()?.style.color
+}
