@@ -1,10 +1,17 @@
 // Plays from the keyboard, and compares every screen on the way with the plain model.
 import extra/tui { Color }
 import ./board
-import ./game { Game }
+import ./game { Game, Side }
 import ./grid { Edge }
 import ./model
 import ./screens { Picture, Screen, figures }
+
+// How each gardener is shown. Green is good news for the player, whoever makes the cut.
+table Looks | side: Side | tag: Str | gardener: Str | statue: Str | dot: Str | fewer: Color
+    | more: Color {
+  yours  | :you   | "@@ You"   | "@" | "▟▙" | "•" | :green | :red
+  rivals | :rival | "&& Rival" | "&" | "▜▛" | "◦" | :red   | :green
+}
 
 // The hedge under the cursor. There's one just when the status line says that a cut is coming.
 fn cursor(seen: Picture) -> Edge? {
@@ -22,6 +29,45 @@ fn promised(seen: Picture, race: Game) -> List<Edge> {
   model.after_cut(race.maze.passages, hedge)
 }
 
+// Hedges look like hedges, and each passage is lighter than every older one, with no more weeds.
+fn expect_maze(seen: Picture, passages: [Edge]) {
+  hedges = ["██", "▓▓", "<>"].flat_map(mark => seen.edges_marked(mark))
+  expect Set.of(grid.edges.filter(edge => not hedges.has(edge))) == Set.of(passages)
+
+  var older = -1
+  for position, passage in passages {
+    mark = seen.on_edge(passage)
+    if mark.text == "XX" { continue }
+    expect mark.text == ["  ", " ,", ",,", "░░"][4 * (97 - position) / 98]
+    :rgb(lightness, _, _) = mark.style.background else panic("it has no shade")
+    expect lightness > older
+    older = lightness
+  }
+}
+
+fn expect_pieces(seen: Picture, race: Game) {
+  for looks in Looks.all {
+    gardener = race.gardener(looks.side)
+    expect seen.squares_marked(looks.gardener) == [gardener.square]
+    expect seen.squares_marked(looks.statue) == gardener.statues.sorted()
+
+    left = gardener.statues.size
+    expect figures(seen.text, looks.tag, 0)
+      == "{5 - left} of 5" + " {looks.statue}".repeat(5 - left) + " __".repeat(left)
+  }
+}
+
+// The dots lead to a nearest statue in the maze that's promised, wherever no piece hides them.
+fn expect_ways(seen: Picture, race: Game, after: [Edge]) {
+  hidden = race.you.statues + race.rival.statues + [race.you.square, race.rival.square]
+  for looks in Looks.all {
+    gardener = race.gardener(looks.side)
+    ways = gardener.statues.map(statue => model.squares_between(after, gardener.square, statue))
+    shortest = ways.min_by(way => way.size) else []
+    expect seen.squares_marked(looks.dot) == shortest.filter(square => not hidden.has(square))
+  }
+}
+
 fn expect_loop(seen: Picture, race: Game) {
   ring = cursor(seen).map(hedge => model.squares_between(race.maze.passages, hedge.low, hedge.high))
     else []
@@ -34,24 +80,22 @@ fn expect_loop(seen: Picture, race: Game) {
 }
 
 fn expect_distances(seen: Picture, race: Game, after: [Edge]) {
-  for (name, gardener, if_fewer, if_more) in [
-    ("@@ You", race.you, Color.green, Color.red),
-    ("&& Rival", race.rival, Color.red, Color.green),
-  ] {
+  for looks in Looks.all {
+    gardener = race.gardener(looks.side)
     now = model.steps_to_statue(race.maze.passages, gardener)
     then = model.steps_to_statue(after, gardener)
     (words, color): (Text, Color?) = if cursor(seen) is none {
       ("{now}", none)
     } else if then < now {
-      ("{now} → {then} {now - then} fewer", if_fewer)
+      ("{now} → {then} {now - then} fewer", looks.fewer)
     } else if then > now {
-      ("{now} → {then} {then - now} more", if_more)
+      ("{now} → {then} {then - now} more", looks.more)
     } else {
       ("{now} → {now} the same", :usual)
     }
 
-    expect figures(seen.text, name, 1) == words
-    expect seen.news_color(name) == color
+    expect figures(seen.text, looks.tag, 1) == words
+    expect seen.news_color(looks.tag) == color
   }
 }
 
@@ -62,6 +106,9 @@ fn check_and_press(edit screen: Screen, key: Str) {
   after = promised(seen, race)
   closing = race.maze.passages.filter(passage => not after.has(passage))
   expect seen.edges_marked("XX") == closing
+  expect_maze(seen, race.maze.passages)
+  expect_pieces(seen, race)
+  expect_ways(seen, race, after)
   expect_loop(seen, race)
   expect_distances(seen, race, after)
 

@@ -4,6 +4,7 @@ import extra/term_ui as ui
 import extra/tui { Color, Frame, Run }
 import ./app { App }
 import ./grid { Edge, Square }
+import ./model
 import ./rival { Temper }
 import ./view
 
@@ -61,6 +62,14 @@ pub fn Picture.on_edge(self, edge: Edge) -> Run { @between(edge.low, edge.high) 
 
 pub fn Picture.edges_marked(self, mark: Str) -> List<Edge> {
   grid.edges.filter(edge => @on_edge(edge).text == mark)
+}
+
+// The squares that show any of the mark's characters, since two things can share a square.
+pub fn Picture.squares_marked(self, mark: Str) -> List<Square> {
+  characters = mark.char_list()
+  model.squares.filter(
+    square => @on_square(square).text.char_list().any(each => characters.has(each))
+  )
 }
 
 pub fn Picture.status(self) -> Str { @text.lines()[20].trim() }
