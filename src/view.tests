@@ -1,4 +1,5 @@
 import ./model
+import ./rival { Temper }
 import ./screens { Screen, figures }
 
 const right = "\x1b[C"
@@ -8,6 +9,37 @@ test "an arrow or its letter takes a step, which can be taken back" {
   expect screen.press(each(right, "d", "l")).contains("2 steps left")
   expect screen.state.race.you.square == 1
   expect screen.press(each("u", "\x7f")).contains("3 steps left")
+}
+
+// Each way's keys, and how far it goes in columns and rows.
+table Way | arrow: Str | letter: Str | vi_letter: Str | columns: Int | rows: Int {
+  north   | "\x1b[A"   | "w"         | "k"            | 0            | -1
+  south   | "\x1b[B"   | "s"         | "j"            | 0            | 1
+  east    | "\x1b[C"   | "d"         | "l"            | 1            | 0
+  west    | "\x1b[D"   | "a"         | "h"            | -1           | 0
+}
+
+test "each arrow and letter walks its own way" {
+  // In this garden, the dots lead to a square that's open on all four sides.
+  var screen = Screen.new(919)
+  _ = screen.press("  ")
+  expect screen.picture().squares_marked("@") == [12]
+  way = each(Way.all)
+  _ = screen.press(each(way.arrow, way.letter, way.vi_letter))
+  expect screen.picture().squares_marked("@") == [12 + way.columns + 11 * way.rows]
+}
+
+test "each arrow and letter aims its own way" {
+  var screen = Screen.new(1)
+  _ = screen.press("\rssssdd")
+  from = screen.picture().edges_marked("<>")[0].block()
+  way = each(Way.all)
+  _ = screen.press(each(way.arrow, way.letter, way.vi_letter))
+  to = screen.picture().edges_marked("<>")[0].block()
+  expect (to.row - from.row).sign() == way.rows
+
+  // Going up or down, the nearest hedge may be off to one side.
+  if way.rows == 0 { expect (to.column - from.column).sign() == way.columns }
 }
 
 test "it says why a step did nothing" {
@@ -48,6 +80,15 @@ test "a gardener who never walks loses, and can race again" {
   expect figures(screen.text(), "@@ You", 0) == "0 of 5 __ __ __ __ __"
   expect figures(screen.text(), "&& Rival", 0) == "5 of 5 ▜▛ ▜▛ ▜▛ ▜▛ ▜▛"
   expect screen.press("n").contains("Your turn") and screen.state.seed == 2
+}
+
+test "n starts the next garden afresh, against the same rival" {
+  temper = each(Temper.all)
+  (seed, next): (u64, u64) = each((1, 2), (u64.max_value(), 0))
+  var screen = Screen.new(seed, temper), fresh = Screen.new(next, temper)
+  while screen.state.phase() != :over { _ = screen.press("\r\r     ") }
+  expect screen.press("n") == fresh.text()
+  expect screen.text().contains("garden {next}, {temper.name} rival")
 }
 
 // Presses Tab, and reads the player's distance after that cut.
