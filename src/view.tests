@@ -167,3 +167,32 @@ test "q quits from every screen" {
   _ = screen.press("q")
   expect screen.session.has_quit()
 }
+
+// People note down a garden's number, so a change to the planting mustn't go unnoticed.
+test "garden 7 is still the one that README.md shows" {
+  var screen = Screen.new(7, :gentle)
+  expect screen.press("   \t").trim_end() == """
+    The Hedge Grows Back  garden 7, gentle rival
+    ██████████████████████████████████████████████  Statues collected
+    ██::,,::░░::██      ░░  ,,  ██  ,,  ░░      ██  @@ You    1 of 5  ▟▙ __ __ __ __
+    ██ ,██████ ,██████████████░░██ ,██████████,,██  && Rival  0 of 5  __ __ __ __ __
+    ██::██  ██::  ::░░▜▛ ,      ██  ,,  ██  ██▜▛██
+    ██  ██,,██████████ ,██████████,,██████ ,██░░██  Steps to the nearest statue
+    ██::,,   ,  ██  ██::██      ██  ██  ░░  ██  ██            now  after this cut
+    ██ ,██████████,,██,,██████ ,██░░██,,██████  ██  @@ You     13  →  4  9 fewer
+    ██@@██▜▛    ░░  ██::  ::██  ,,  ██  ██      ██  && Rival    3  →  3  the same
+    ██<>██░░██████  ██████  ██░░██████░░██████ ,██
+    ██•: ,   ,  ██  ██▜▛  ::  ▟▙██  ██   ,   ,  ██  ▟▙ your statues, • the way
+    ██ ,██████░░██████░░██  ██████  ██████░░██████  ▜▛ rival's statues, ◦ the way
+    ██•:    ██  ██::,,::██   ,  ██  ░░    ▟▙██▜▛██  <> the hedge to cut
+    ██  ██████,,██XX██ ,██████,,██,,██████████ ,██  :: the loop that it makes
+    ██•:██  ░░  ██::██      ██  ██  ██   ,  ,, ◦██  XX oldest on the loop: it closes
+    ██░░██ ,██████,,██████████ ,██████████,,██  ██  ▓▓ the hedge that grew last
+    ██▟▙██  ██  ,,::██      ,,▟▙░░      ██  ██ ◦██
+    ██,,██████████ ,██░░██████████████ ,██████ ,██  Passages darken with age
+    ██::  ::░░::,,::██  ,,  ░░      ██  ░░  ,,&&██  young      , ,,,,,░░░░ old
+    ██████████████████████████████████████████████
+    Choose a hedge to cut.
+    Arrows aim · Tab next that matters · Enter cut · u undo · ? rules · q quit
+    """
+}
