@@ -23,10 +23,18 @@ pub type App {
   pub readonly refusal: Refusal? = none,
   pub is_reading_rules: Bool = false,
 }
+  // There's an earlier race for each step of the player's turn, and each is one step behind the
+  // next.
+  claim @earlier.size == if @race.turn == :you { 3 - @race.steps_left } else { 0 }
+  claim every i in 1..@earlier.size { @earlier[i].is_step_from(@earlier[i - 1]) }
+  claim if @earlier.last() is some(before) { @race.is_step_from(before) }
 
 pub fn App.new(seed: u64, temper: Temper) -> App { App { seed, temper, race: Game.new(seed) } }
 
 pub fn App.phase(self) -> Phase {
+  claim (result == :over) == (@race.winner() is not none)
+  claim (result == :watching) == (@race.winner() is none and @race.turn == :rival)
+
   if @race.winner() is not none { return :over }
   if @race.turn == :rival { return :watching }
   if @aim is none { :walking } else { :aiming }
@@ -55,6 +63,8 @@ pub fn App.follow_way(edit self) {
 }
 
 fn App.walk(edit self, to: Square) {
+  proved require @phase() == :walking
+
   before = @race
   if not @race.step(to) {
     @refusal = :blocked
@@ -91,11 +101,31 @@ pub fn App.confirm(edit self) {
 
 // Takes back the last step, or the choice to stop walking. A cut can't be taken back.
 pub fn App.take_back(edit self) {
+  // It never undoes a cut, moves the rival or brings a finished race back.
+  claim identical(@race.maze, old @race.maze) and @race.turn == old @race.turn
+  claim @race.rival == old @race.rival and @race.winner() == (old @race).winner()
+
+  // The only way to get a step back is to return to the race as it was before that step.
+  claim if (old self).has_step_to_take_back() {
+    (old @earlier).last() is some(before)
+      and identical(@race, before)
+      and (old @race).is_step_from(@race)
+  } else {
+    identical(@race, old @race)
+  }
+
+  claim if (old self).phase() is :walking | :aiming { @phase() == :walking }
+
   @refusal = none
   if @phase() is :watching | :over { return }
   stopped_early = @aim is not none and @race.steps_left > 0
   @aim = none
   if not stopped_early and @earlier.pop() is some(before) { @race = before }
+}
+
+// A player who is aiming with steps left chose to stop, and takes that choice back first.
+spec fn App.has_step_to_take_back(self) -> Bool {
+  (@phase() == :walking and @race.steps_left < 3) or (@phase() == :aiming and @race.steps_left == 0)
 }
 
 fn App.make_cut(edit self) {

@@ -24,6 +24,19 @@ pub type Game {
 }
   claim @steps_left <= 3
 
+// Whether this is the race after one step from `before`, by the gardener whose turn it is.
+pub spec fn Game.is_step_from(self, before: Game) -> Bool {
+  walker = @gardener(@turn)
+  was = before.gardener(@turn)
+  before.winner() is none
+    and @turn == before.turn
+    and @steps_left == before.steps_left - 1
+    and identical(@maze, before.maze)
+    and @maze.connects(was.square, walker.square)
+    and walker.statues == was.statues.filter(statue => statue != walker.square)
+    and if @turn == :you { @rival == before.rival } else { @you == before.you }
+}
+
 // You start at the top left, and your rival at the bottom right.
 pub fn Game.new(seed: u64) -> Game {
   var rng = random.new(seed)
