@@ -10,6 +10,8 @@ pub data Aim { hedge: Edge, column: Int }
 pub fn Aim.at(hedge: Edge) -> Aim { Aim { hedge, column: hedge.block().column } }
 
 pub fn Aim.nearest(maze: Maze, to: Block) -> Aim {
+  claim maze.is_hedge(result.hedge)
+
   hedge = maze.hedges().min_by(each => {
     (each.block().column - to.column).abs() + (each.block().row - to.row).abs()
   })
@@ -20,6 +22,8 @@ pub fn Aim.nearest(maze: Maze, to: Block) -> Aim {
 // Left and right go along a row, and up and down go to the next row that has a hedge, so every
 // hedge can be reached. The cursor stays put if there's no hedge that way.
 pub fn Aim.moved(self, maze: Maze, direction: Direction) -> Aim {
+  claim if maze.is_hedge(@hedge) { maze.is_hedge(result.hedge) }
+
   from = @hedge.block()
   if direction is :left | :right {
     ahead = maze.hedges().filter(hedge => {
@@ -41,6 +45,8 @@ pub fn Aim.moved(self, maze: Maze, direction: Direction) -> Aim {
 // Goes on, in reading order and around again, to a cut that changes either gardener's distance.
 // Returns none if there isn't one.
 pub fn Aim.next_that_matters(self, race: Game) -> Aim? {
+  claim if result is some(next) { race.maze.is_hedge(next.hedge) }
+
   hedges = race.maze.hedges()
   start = hedges.find(@hedge) else panic("the cursor is on a hedge")
   now = (preview.distance(race.maze, race.you), preview.distance(race.maze, race.rival))

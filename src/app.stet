@@ -28,6 +28,8 @@ pub type App {
   claim @earlier.size == if @race.turn == :you { 3 - @race.steps_left } else { 0 }
   claim every i in 1..@earlier.size { @earlier[i].is_step_from(@earlier[i - 1]) }
   claim if @earlier.last() is some(before) { @race.is_step_from(before) }
+  // The cursor is always on a cut that's allowed.
+  claim if @aim is some(aim) { @race.winner() is none and @race.maze.is_hedge(aim.hedge) }
 
 pub fn App.new(seed: u64, temper: Temper) -> App { App { seed, temper, race: Game.new(seed) } }
 
@@ -40,7 +42,21 @@ pub fn App.phase(self) -> Phase {
   if @aim is none { :walking } else { :aiming }
 }
 
-pub fn App.preview(self) -> Preview? { Preview.of(@race, try @aim?.hedge) }
+pub fn App.preview(self) -> Preview? {
+  claim if @phase() != :watching { (result is not none) == (@phase() == :aiming) }
+
+  Preview.of(@race, try @aim?.hedge)
+}
+
+// Whether the cut that `shown` previewed has just been made, with the distances that it gave.
+spec fn App.has_made(self, shown: Preview) -> Bool {
+  @race.maze.passages == shown.maze.passages
+    and @race.maze.passages.last() == shown.hedge
+    and @race.maze.is_hedge(shown.closes)
+    and @regrown == shown.closes
+    and preview.distance(@race.maze, @race.you) == shown.your_distance
+    and preview.distance(@race.maze, @race.rival) == shown.rival_distance
+}
 
 // Takes a step, or moves the cursor.
 pub fn App.go(edit self, direction: Direction) {
@@ -76,6 +92,8 @@ fn App.walk(edit self, to: Square) {
 }
 
 fn App.start_aiming(edit self) {
+  proved require @phase() == :walking
+
   @aim = Aim.nearest(@race.maze, grid.block_of(@race.you.square))
 }
 
@@ -91,6 +109,14 @@ pub fn App.aim_at_next_that_matters(edit self) {
 
 // Ends the walk early, or makes the cut that's being previewed.
 pub fn App.confirm(edit self) {
+  claim if (old self).phase() == :aiming {
+    (old self).preview() is some(shown) and @has_made(shown) and @phase() == :watching
+  } else {
+    identical(@race, old @race)
+  }
+
+  claim if (old self).phase() == :walking { @phase() == :aiming }
+
   @refusal = none
   match @phase() {
     :walking => @start_aiming()
@@ -136,6 +162,13 @@ fn App.make_cut(edit self) {
 
 // Plays one beat of the rival's turn: a step, then a look at its cut, and then the cut itself.
 pub fn App.advance_rival(edit self) {
+  claim if (old self).phase() != :watching { identical(self, old self) }
+  claim if (old self).phase() == :watching and (old self).preview() is some(shown) {
+    @has_made(shown) and @phase() == :walking
+  } else {
+    identical(@race.maze, old @race.maze)
+  }
+
   if @phase() != :watching { return }
   if @aim is not none { return @make_cut() }
   match rival.next_move(@race, @temper) {
