@@ -30,6 +30,20 @@ pub type App {
   claim if @earlier.last() is some(before) { @race.is_step_from(before) }
   // The cursor is always on a cut that's allowed.
   claim if @aim is some(aim) { @race.winner() is none and @race.maze.is_hedge(aim.hedge) }
+  // The player is never left walking with no steps.
+  claim @race.steps_left > 0
+    or @aim is not none
+    or @race.turn == :rival
+    or @race.winner() is not none
+  // Whatever is done, the race changes only by a step, by the player's taking one back, or by the
+  // cut under the cursor.
+  claim every method except [start_next_race] {
+    identical(@race, old @race)
+      or @race.is_step_from(old @race)
+      or (@race.turn == :you and (old @race).is_step_from(@race))
+      or (@race.is_cut_from(old @race) and @race.maze.passages.last() == (old @aim)?.hedge)
+  }
+  claim every method { @temper == old @temper }
 
 pub fn App.new(seed: u64, temper: Temper) -> App { App { seed, temper, race: Game.new(seed) } }
 
@@ -60,6 +74,14 @@ spec fn App.has_made(self, shown: Preview) -> Bool {
 
 // Takes a step, or moves the cursor.
 pub fn App.go(edit self, direction: Direction) {
+  claim if (old self).phase() == :walking
+      and grid.neighbor(old @race.you.square, direction) is some(to)
+      and @race.maze.connects(old @race.you.square, to) {
+    @race.is_step_from(old @race) and @race.you.square == to
+  } else {
+    identical(@race, old @race)
+  }
+
   @refusal = none
   if @phase() == :aiming {
     @aim = @aim.map(aim => aim.moved(@race.maze, direction))
@@ -74,6 +96,12 @@ pub fn App.go(edit self, direction: Direction) {
 
 // Takes a step toward the nearest statue.
 pub fn App.follow_way(edit self) {
+  claim if (old self).phase() == :walking {
+    @race.is_step_from(old @race)
+  } else {
+    identical(@race, old @race)
+  }
+
   @refusal = none
   if @phase() == :walking { @walk(preview.way_to_statue(@race.maze, @race.you)[1]) }
 }
@@ -88,16 +116,14 @@ fn App.walk(edit self, to: Square) {
   }
 
   @earlier.push(before)
-  if @race.steps_left == 0 and @race.winner() is none { @start_aiming() }
+  if @race.steps_left == 0 and @race.winner() is none { @aim = first_aim(@race) }
 }
 
-fn App.start_aiming(edit self) {
-  proved require @phase() == :walking
-
-  @aim = Aim.nearest(@race.maze, grid.block_of(@race.you.square))
-}
+fn first_aim(race: Game) -> Aim { Aim.nearest(race.maze, grid.block_of(race.you.square)) }
 
 pub fn App.aim_at_next_that_matters(edit self) {
+  claim identical(@race, old @race)
+
   if @phase() == :aiming and @aim is some(aim) {
     if aim.next_that_matters(@race) is some(next) {
       @aim = next
@@ -119,7 +145,7 @@ pub fn App.confirm(edit self) {
 
   @refusal = none
   match @phase() {
-    :walking => @start_aiming()
+    :walking => @aim = first_aim(@race)
     :aiming => @make_cut()
     :watching | :over => {}
   }
@@ -178,5 +204,8 @@ pub fn App.advance_rival(edit self) {
 }
 
 pub fn App.start_next_race(edit self) {
+  // A race that's still on can't be lost this way.
+  claim if (old self).phase() != :over { identical(self, old self) }
+
   if @phase() == :over { self = App.new(@seed +% 1, @temper) }
 }

@@ -23,6 +23,9 @@ pub type Game {
   pub readonly steps_left: Size = steps_per_turn,
 }
   claim @steps_left <= 3
+  claim every method {
+    identical(self, old self) or @is_step_from(old self) or @is_cut_from(old self)
+  }
 
 // Whether this is the race after one step from `before`, by the gardener whose turn it is.
 pub spec fn Game.is_step_from(self, before: Game) -> Bool {
@@ -35,6 +38,20 @@ pub spec fn Game.is_step_from(self, before: Game) -> Bool {
     and @maze.connects(was.square, walker.square)
     and walker.statues == was.statues.filter(statue => statue != walker.square)
     and if @turn == :you { @rival == before.rival } else { @you == before.you }
+}
+
+// Whether this is the race after one cut from `before`. What was cut is now the youngest passage.
+pub spec fn Game.is_cut_from(self, before: Game) -> Bool {
+  hedge = @maze.passages.last() else return false
+  around = before.maze.route(hedge.low, hedge.high)
+  closed = before.maze.passages.first_where(passage => is_on(passage, around)) else return false
+  before.winner() is none
+    and before.maze.is_hedge(hedge)
+    and @maze.passages == before.maze.passages.filter(passage => passage != closed) + [hedge]
+    and @turn != before.turn
+    and @steps_left == 3
+    and @you == before.you
+    and @rival == before.rival
 }
 
 // You start at the top left, and your rival at the bottom right.
