@@ -5,6 +5,7 @@ import ./signposts { Signposts, has_no_repeats }
 // `passages` runs from the oldest to the youngest, so no two are the same age. Every other edge is
 // a hedge.
 pub type Maze { pub readonly passages: List<Edge>, posts: Signposts }
+  claim @passages.size == square_count - 1
   claim every j in 0..@passages.size {
     every i in 0..j { @passages[i] != @passages[j] }
   }
@@ -42,19 +43,75 @@ pub fn Maze.comb() -> Maze {
   Maze { passages, posts }
 }
 
+pub spec fn has_link(plan: [Edge], a: Square, b: Square) -> Bool {
+  any edge in plan { edge.joins(a, b) }
+}
+
+// Whether the plan's edges lead through each square of `ring` and back to the first.
+pub spec fn is_loop(plan: [Edge], ring: [Square]) -> Bool {
+  ring.size > 2
+    and has_no_repeats(ring)
+    and has_link(plan, ring[0], ring[ring.size - 1])
+    and every i in 1..ring.size { has_link(plan, ring[i - 1], ring[i]) }
+}
+
+pub spec fn has_no_loop(plan: [Edge]) -> Bool {
+  every ring: List<Square> { not is_loop(plan, ring) }
+}
+
+pub spec fn is_whole_maze(plan: [Edge]) -> Bool {
+  plan.size == square_count - 1 and plan.all_distinct(edge => edge) and has_no_loop(plan)
+}
+
 // Opens each edge of `plan` in turn. If the plan is a whole maze, its passages push out all of the
 // comb's, which are older. Any other plan still makes a maze, with some of the comb left in it.
 pub fn Maze.from_plan(plan: [Edge]) -> Maze {
+  claim if is_whole_maze(plan) { result.passages == plan }
+
   var maze = Maze.comb()
-  for edge in plan {
+  for done, edge in plan {
+    // What's been planted so far is the youngest part of the maze.
+    invariant if is_whole_maze(plan) {
+      every i in 0..done { maze.passages[plan.size - done + i] == plan[i] }
+    }
+
     if maze.passages.find(edge) is some(position) {
       maze.renew(position)
     } else {
-      _ = maze.cut(edge)
+      spec before = maze
+      closed = maze.cut(edge)
+      proof if is_whole_maze(plan) { cut_spares_planted(before, plan, done, closed) }
     }
   }
 
   maze
+}
+
+// The plan has no loop of its own, so the loop that a cut makes has some of the comb on it.
+proof fn cut_spares_planted(maze: Maze, plan: [Edge], done: Int, closed: Edge) {
+  require is_whole_maze(plan) and 0 <= done < plan.size and maze.is_hedge(plan[done])
+  require every i in 0..done { maze.passages[plan.size - done + i] == plan[i] }
+  require maze.passages.first_where(
+    passage => is_on(passage, maze.route(plan[done].low, plan[done].high))
+  ) == closed
+  claim every i in 0..done {
+    maze.passages.filter(passage => passage != closed).get(plan.size - done + i - 1) == plan[i]
+  }
+
+  around = maze.route(plan[done].low, plan[done].high)
+  position = maze.passages.find_where(passage => is_on(passage, around)) else return
+  prove maze.connects(around[0], around[1]) and around.size > 2
+  if position >= plan.size - done {
+    prove every j in position..plan.size { maze.passages[j] == plan[j + done - plan.size] }
+    prove every passage in maze.passages {
+      if is_on(passage, around) { plan.has(passage) }
+    }
+
+    prove is_loop(plan, around)
+  }
+
+  prove position < plan.size - done
+  removes_one(maze.passages, position)
 }
 
 // Makes a passage the youngest.
