@@ -1,7 +1,10 @@
 // Lays out a new garden. It looks the same after half a turn, so that neither gardener has the
 // better side.
 import random { Rng }
-import ./grid { Direction, Edge, Square, opposite, square_count }
+import ./grid { Direction, Edge, Square, opposite, square_count, width }
+import ./maze { has_link, has_no_loop, is_loop, is_whole_maze }
+
+part planting_proofs
 
 const middle: Square = square_count / 2
 
@@ -14,30 +17,71 @@ pub const statue_count = 5
 // The fewest steps, ignoring hedges, from a statue to its gardener's start or other statues.
 const statue_spacing = 3
 
-// Returns a whole maze's passages, oldest first. Each is followed by its opposite.
+// Whether the passages come in pairs, in which the second is the first turned around.
+pub spec fn is_in_opposite_pairs(passages: [Edge]) -> Bool {
+  passages.size % 2 == 0 and every pair in 0..passages.size / 2 {
+    passages[2 * pair + 1] == passages[2 * pair].opposite()
+  }
+}
+
+// Returns a whole maze's passages, oldest first.
 pub fn plan_passages(edit rng: Rng) -> List<Edge> {
+  claim is_whole_maze(result) and is_in_opposite_pairs(result)
+
   var is_dug = [false; square_count], ends: List<Square> = [middle], half = List<Edge>()
   is_dug[middle] = true
+  spec var both: List<Edge> = []  // `half` and its opposites
   while not ends.is_empty() {
+    invariant is_dug[middle] and is_symmetric(is_dug) and is_tree_on(both, is_dug)
+    invariant is_both_halves(both, half)
+    invariant every end in ends { is_dug[end] }
+    invariant covers_frontier(ends, is_dug)
+
     position = if rng.chance(carry_on_chance) { ends.size - 1 } else { rng.below(ends.size) }
     from = ends[position]
     choices = Direction.all
       .filter_map(direction => grid.neighbor(from, direction))
       .filter(square => not is_dug[square])
     to = rng.choice(choices) else {
+      proof no_way_on(is_dug, from)
+      proof end_can_go(ends, is_dug, position)
       _ = ends.remove(position)
       continue
     }
 
-    half.push(Edge.between(from, to) else panic("neighbors share an edge"))
+    edge = Edge.between(from, to) else panic("neighbors share an edge")
+    prove not is_dug[to]
+    proof dig(both, is_dug, edge, from, to)
+    proof dig(
+      both + [edge],
+      is_dug.with_item_at(to, true),
+      edge.opposite(),
+      opposite(from),
+      opposite(to),
+    )
+    proof frontier_moves(ends, is_dug, to)
+    spec both = both + [edge] + [edge.opposite()]
+    half.push(edge)
     is_dug[to] = true
     is_dug[opposite(to)] = true
     ends.push(to)
   }
 
+  proof all_is_dug(is_dug)
   rng.shuffle(edit half)
+  prove is_both_halves(both, half)
   var plan = List<Edge>()
-  for edge in half { plan.extend([edge, edge.opposite()]) }
+  for done, edge in half {
+    invariant plan.size == 2 * done
+    invariant every i in 0..done {
+      plan[2 * i] == half[i] and plan[2 * i + 1] == half[i].opposite()
+    }
+
+    plan.extend([edge, edge.opposite()])
+  }
+
+  proof pairs_are_both_halves(plan, half)
+  proof order_is_free(both, plan)
   plan
 }
 
