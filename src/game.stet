@@ -4,6 +4,7 @@ import random
 import ./grid { Edge, Square, opposite }
 import ./maze { Maze, is_on }
 import ./planting
+import ./signposts { has_no_repeats }
 
 pub const steps_per_turn = 3
 
@@ -56,9 +57,38 @@ pub spec fn Game.is_cut_from(self, before: Game) -> Bool {
 
 // You start at the top left, and your rival at the bottom right.
 pub fn Game.new(seed: u64) -> Game {
+  claim result.turn == :you and result.steps_left == 3
+
+  // Your rival's half of the garden is yours, turned around.
+  claim result.you.square == 0 and result.rival.square == opposite(0)
+  claim result.rival.statues == result.you.statues.map(statue => opposite(statue))
+  claim result.maze.is_symmetric() and planting.is_in_opposite_pairs(result.maze.passages)
+
+  // So neither of you has farther to go.
+  claim every statue in result.you.statues {
+    every way: List<Square> {
+      if result.maze.is_route(way, result.you.square, statue) {
+        result.maze.is_route(
+          way.map(square => opposite(square)),
+          result.rival.square,
+          opposite(statue),
+        )
+      }
+    }
+  }
+
+  // You have five statues each, and no two things start on one square.
+  claim result.you.statues.size == 5 and has_no_repeats(result.you.statues)
+  claim every statue in result.you.statues {
+    statue != result.you.square
+      and statue != result.rival.square
+      and not result.rival.statues.has(statue)
+  }
+
   var rng = random.new(seed)
   maze = Maze.from_plan(planting.plan_passages(edit rng))
   statues = planting.place_statues(edit rng, 0)
+  proof planting.pairs_are_symmetric(maze)
   Game.on(
     maze,
     Gardener { square: 0, statues },

@@ -12,7 +12,12 @@ pub fn column_of(square: Square) -> Int { square % width }
 pub fn row_of(square: Square) -> Int { square / width }
 
 // Returns where a square ends up if the garden is given half a turn.
-pub fn opposite(square: Square) -> Square { square_count - 1 - square }
+pub fn opposite(square: Square) -> Square {
+  claim column_of(result) == width - 1 - column_of(square)
+  claim row_of(result) == height - 1 - row_of(square)
+
+  square_count - 1 - square
+}
 
 pub table Direction | columns: Int | rows: Int {
   up                | 0            | -1

@@ -1,5 +1,5 @@
 // The maze: which edges are passages, how old they are, and the route between two squares.
-import ./grid { Edge, Square, square_count }
+import ./grid { Edge, Square, opposite, square_count }
 import ./signposts { Signposts, has_no_repeats }
 
 // `passages` runs from the oldest to the youngest, so no two are the same age. Every other edge is
@@ -158,6 +158,11 @@ pub fn Maze.route(self, from: Square, to: Square) -> List<Square> {
   }
 
   trail
+}
+
+// Whether the maze is the same after half a turn.
+pub spec fn Maze.is_symmetric(self) -> Bool {
+  every a: Square, b: Square { @connects(a, b) == @connects(opposite(a), opposite(b)) }
 }
 
 // Whether a walk along `squares` goes through the passage.

@@ -2,7 +2,8 @@
 // better side.
 import random { Rng }
 import ./grid { Direction, Edge, Square, opposite, square_count, width }
-import ./maze { has_link, has_no_loop, is_loop, is_whole_maze }
+import ./maze { Maze, has_link, has_no_loop, is_loop, is_whole_maze }
+import ./signposts { has_no_repeats }
 
 part planting_proofs
 
@@ -88,6 +89,11 @@ pub fn plan_passages(edit rng: Rng) -> List<Edge> {
 // Returns the statues of the gardener who starts at `start`. The opposite squares are left free for
 // the other gardener's.
 pub fn place_statues(edit rng: Rng, start: Square) -> List<Square> {
+  claim result.size == 5 and has_no_repeats(result)
+  claim every statue in result {
+    statue != start and statue != opposite(start) and not result.has(opposite(statue))
+  }
+
   var squares = List<Square>(), taken: List<Square> = [start]
   for square in 0..square_count {
     if square != middle { squares.push(square) }
@@ -95,6 +101,11 @@ pub fn place_statues(edit rng: Rng, start: Square) -> List<Square> {
 
   rng.shuffle(edit squares)
   for square in squares {
+    invariant taken.size > 0 and taken[0] == start and has_no_repeats(taken)
+    invariant every j in 1..taken.size {
+      every i in 0..=j { taken[i] != opposite(taken[j]) }
+    }
+
     is_spaced = taken.all(other => grid.open_distance(square, other) >= statue_spacing)
     if is_spaced and not taken.has(opposite(square)) { taken.push(square) }
   }

@@ -143,3 +143,16 @@ proof fn order_is_free(plan: [Edge], shuffled: [Edge]) {
   prove every a: Square, b: Square { has_link(shuffled, a, b) == has_link(plan, a, b) }
   prove every ring: List<Square> { is_loop(shuffled, ring) == is_loop(plan, ring) }
 }
+
+pub proof fn pairs_are_symmetric(maze: Maze) {
+  require is_in_opposite_pairs(maze.passages)
+  claim maze.is_symmetric()
+
+  prove every i in 0..maze.passages.size {
+    maze.passages[if i % 2 == 0 { i + 1 } else { i - 1 }] == maze.passages[i].opposite()
+  } by {
+    prove maze.passages[2 * (i / 2) + 1] == maze.passages[2 * (i / 2)].opposite()
+  }
+
+  prove every passage in maze.passages { maze.passages.has(passage.opposite()) }
+}
