@@ -24,6 +24,8 @@ pub type Game {
   pub readonly steps_left: Size = steps_per_turn,
 }
   claim @steps_left <= 3
+  // Nobody stands on a statue of their own without having collected it.
+  claim not @you.statues.has(@you.square) and not @rival.statues.has(@rival.square)
   claim every method {
     identical(self, old self) or @is_step_from(old self) or @is_cut_from(old self)
   }
@@ -97,6 +99,8 @@ pub fn Game.new(seed: u64) -> Game {
 }
 
 pub fn Game.on(take maze: Maze, take you: Gardener, take rival: Gardener) -> Game {
+  require not you.statues.has(you.square) and not rival.statues.has(rival.square)
+
   Game { maze, you, rival }
 }
 

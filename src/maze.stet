@@ -133,6 +133,13 @@ pub fn Maze.is_hedge(self, edge: Edge) -> Bool { not @passages.has(edge) }
 pub fn Maze.hedges(self) -> List<Edge> {
   claim every edge in result { @is_hedge(edge) }
 
+  // There's always a cut to end a turn with.
+  claim not result.is_empty()
+
+  proof if grid.edges.all(edge => @passages.has(edge)) {
+    pigeonhole(grid.edges, edge => edge, @passages)
+  }
+
   grid.edges.filter(edge => @is_hedge(edge))
 }
 

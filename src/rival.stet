@@ -16,6 +16,10 @@ pub type Move = step(Square) | cut(Edge)
 // steps left, and then the cut that suits them best.
 pub fn next_move(race: Game, temper: Temper) -> Move {
   require race.winner() is none
+  claim match result {
+    :step(to) => race.steps_left > 0 and race.maze.connects(race.gardener(race.turn).square, to)
+    :cut(hedge) => race.steps_left == 0 and race.maze.is_hedge(hedge)
+  }
 
   if race.steps_left > 0 {
     return :step(preview.way_to_statue(race.maze, race.gardener(race.turn))[1])
