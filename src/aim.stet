@@ -4,8 +4,10 @@ import ./grid { Block, Direction, Edge }
 import ./maze { Maze }
 import ./preview { Preview }
 
+pub type Column = Int where 0 <= it <= 2 * grid.width
+
 // `column` is the one that the cursor keeps close to as it goes up or down, as in a text editor.
-pub data Aim { hedge: Edge, column: Int }
+pub data Aim { hedge: Edge, column: Column }
 
 pub fn Aim.at(hedge: Edge) -> Aim { Aim { hedge, column: hedge.block().column } }
 

@@ -45,7 +45,11 @@ pub type App {
   }
   claim every method { @temper == old @temper }
 
-pub fn App.new(seed: u64, temper: Temper) -> App { App { seed, temper, race: Game.new(seed) } }
+pub fn App.new(seed: u64, temper: Temper) -> App {
+  claim never panics
+
+  App { seed, temper, race: Game.new(seed) }
+}
 
 pub fn App.phase(self) -> Phase {
   claim (result == :over) == (@race.winner() is not none)
@@ -57,6 +61,7 @@ pub fn App.phase(self) -> Phase {
 }
 
 pub fn App.preview(self) -> Preview? {
+  claim never panics
   claim if @phase() != :watching { (result is not none) == (@phase() == :aiming) }
 
   Preview.of(@race, try @aim?.hedge)
@@ -74,6 +79,7 @@ spec fn App.has_made(self, shown: Preview) -> Bool {
 
 // Takes a step, or moves the cursor.
 pub fn App.go(edit self, direction: Direction) {
+  claim never panics
   claim if (old self).phase() == :walking
       and grid.neighbor(old @race.you.square, direction) is some(to)
       and @race.maze.connects(old @race.you.square, to) {
@@ -96,6 +102,7 @@ pub fn App.go(edit self, direction: Direction) {
 
 // Takes a step toward the nearest statue.
 pub fn App.follow_way(edit self) {
+  claim never panics
   claim if (old self).phase() == :walking {
     @race.is_step_from(old @race)
   } else {
@@ -122,6 +129,7 @@ fn App.walk(edit self, to: Square) {
 fn first_aim(race: Game) -> Aim { Aim.nearest(race.maze, grid.block_of(race.you.square)) }
 
 pub fn App.aim_at_next_that_matters(edit self) {
+  claim never panics
   claim identical(@race, old @race)
 
   if @phase() == :aiming and @aim is some(aim) {
@@ -135,6 +143,7 @@ pub fn App.aim_at_next_that_matters(edit self) {
 
 // Ends the walk early, or makes the cut that's being previewed.
 pub fn App.confirm(edit self) {
+  claim never panics
   claim if (old self).phase() == :aiming {
     (old self).preview() is some(shown) and @has_made(shown) and @phase() == :watching
   } else {
@@ -153,6 +162,8 @@ pub fn App.confirm(edit self) {
 
 // Takes back the last step, or the choice to stop walking. A cut can't be taken back.
 pub fn App.take_back(edit self) {
+  claim never panics
+
   // It never undoes a cut, moves the rival or brings a finished race back.
   claim identical(@race.maze, old @race.maze) and @race.turn == old @race.turn
   claim @race.rival == old @race.rival and @race.winner() == (old @race).winner()
@@ -188,6 +199,7 @@ fn App.make_cut(edit self) {
 
 // Plays one beat of the rival's turn: a step, then a look at its cut, and then the cut itself.
 pub fn App.advance_rival(edit self) {
+  claim never panics
   claim if (old self).phase() != :watching { identical(self, old self) }
   claim if (old self).phase() == :watching and (old self).preview() is some(shown) {
     @has_made(shown) and @phase() == :walking
@@ -204,6 +216,8 @@ pub fn App.advance_rival(edit self) {
 }
 
 pub fn App.start_next_race(edit self) {
+  claim never panics
+
   // A race that's still on can't be lost this way.
   claim if (old self).phase() != :over { identical(self, old self) }
 

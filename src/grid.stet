@@ -73,6 +73,15 @@ fn list_edges() -> List<Edge> {
   found
 }
 
+pub proof fn is_listed(edge: Edge) {
+  claim edges.has(edge)
+
+  // Each row's edges to the right come first, and then its edges down.
+  before_row = row_of(edge.low) * (2 * width - 1)
+  before_kind = if edge.high == edge.low + 1 { 0 } else { width - 1 }
+  prove edges[before_row + before_kind + column_of(edge.low)] == edge by { cases edge.low }
+}
+
 // The steps between two squares if there were no hedges.
 pub fn open_distance(a: Square, b: Square) -> Int {
   (column_of(a) - column_of(b)).abs() + (row_of(a) - row_of(b)).abs()

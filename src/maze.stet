@@ -131,11 +131,12 @@ pub fn Maze.is_hedge(self, edge: Edge) -> Bool { not @passages.has(edge) }
 
 // In reading order.
 pub fn Maze.hedges(self) -> List<Edge> {
-  claim every edge in result { @is_hedge(edge) }
+  claim every edge: Edge { result.has(edge) == @is_hedge(edge) }
 
   // There's always a cut to end a turn with.
   claim not result.is_empty()
 
+  prove every edge: Edge { grid.edges.has(edge) } by { grid.is_listed(edge) }
   proof if grid.edges.all(edge => @passages.has(edge)) {
     pigeonhole(grid.edges, edge => edge, @passages)
   }

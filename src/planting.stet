@@ -96,20 +96,39 @@ pub fn place_statues(edit rng: Rng, start: Square) -> List<Square> {
 
   var squares = List<Square>(), taken: List<Square> = [start]
   for square in 0..square_count {
+    invariant squares.size == if square > middle { square - 1 } else { square }
+    invariant every i in 0..squares.size {
+      squares[i] == if i < middle { i } else { i + 1 }
+    }
+
     if square != middle { squares.push(square) }
   }
 
+  spec in_order = squares
+  prove in_order.size == square_count - 1 and in_order.all_distinct(square => Int(square))
   rng.shuffle(edit squares)
-  for square in squares {
+  spec var ruled_out = ruled_out_by(start)
+  for done, square in squares {
+    invariant ruled_out.size == 14 * taken.size
+    invariant every other in taken {
+      every near in ruled_out_by(other) { ruled_out.has(near) }
+    }
+
+    invariant every i in 0..done { ruled_out.has(squares[i]) }
     invariant taken.size > 0 and taken[0] == start and has_no_repeats(taken)
     invariant every j in 1..taken.size {
       every i in 0..=j { taken[i] != opposite(taken[j]) }
     }
 
     is_spaced = taken.all(other => grid.open_distance(square, other) >= statue_spacing)
-    if is_spaced and not taken.has(opposite(square)) { taken.push(square) }
+    proof rules_out(square)
+    if is_spaced and not taken.has(opposite(square)) {
+      taken.push(square)
+      spec ruled_out = ruled_out + ruled_out_by(square)
+    }
   }
 
   // Each square that's taken rules out 14 at most, so there are always enough.
+  proof pigeonhole(in_order, square => Int(square), ruled_out)
   copy taken[1..=statue_count]
 }

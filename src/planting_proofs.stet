@@ -156,3 +156,31 @@ pub proof fn pairs_are_symmetric(maze: Maze) {
 
   prove every passage in maze.passages { maze.passages.has(passage.opposite()) }
 }
+
+// The square opposite a statue, and those within two steps of it. Some may be outside the garden.
+spec fn ruled_out_by(statue: Int) -> [Int] {
+  [
+    square_count - 1 - statue,
+    statue - 2 * width,
+    statue - width - 1,
+    statue - width,
+    statue - width + 1,
+    statue - 2,
+    statue - 1,
+    statue,
+    statue + 1,
+    statue + 2,
+    statue + width - 1,
+    statue + width,
+    statue + width + 1,
+    statue + 2 * width,
+  ]
+}
+
+proof fn rules_out(square: Square) {
+  claim every statue: Square {
+    if statue == opposite(square) or grid.open_distance(square, statue) < statue_spacing {
+      ruled_out_by(statue).has(square)
+    }
+  }
+}
