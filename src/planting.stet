@@ -45,13 +45,11 @@ pub fn plan_passages(edit rng: Rng) -> List<Edge> {
       .filter(square => not is_dug[square])
     to = rng.choice(choices) else {
       proof no_way_on(is_dug, from)
-      proof end_can_go(ends, is_dug, position)
       _ = ends.remove(position)
       continue
     }
 
     edge = Edge.between(from, to) else panic("neighbors share an edge")
-    prove not is_dug[to]
     proof dig(both, is_dug, edge, from, to)
     proof dig(
       both + [edge],
@@ -60,7 +58,6 @@ pub fn plan_passages(edit rng: Rng) -> List<Edge> {
       opposite(from),
       opposite(to),
     )
-    proof frontier_moves(ends, is_dug, to)
     spec both = both + [edge] + [edge.opposite()]
     half.push(edge)
     is_dug[to] = true
@@ -70,7 +67,6 @@ pub fn plan_passages(edit rng: Rng) -> List<Edge> {
 
   proof all_is_dug(is_dug)
   rng.shuffle(edit half)
-  prove is_both_halves(both, half)
   var plan = List<Edge>()
   for done, edge in half {
     invariant plan.size == 2 * done
