@@ -63,6 +63,23 @@ test "the rival walks, shows its cut and makes it, and none of that can be taken
   expect app.regrown == shown.closes and app.race.maze.passages == shown.maze.passages
 }
 
+// The hedge that the rival means to cut, once the player has made a first cut without walking.
+fn first_reply(seed: u64, temper: Temper) -> Edge {
+  var app = App.new(seed, temper)
+  app.confirm()
+  app.confirm()
+  for _ in 0..4 { app.advance_rival() }
+  hedge = app.preview()?.hedge else panic("the rival shows its cut")
+  expect rival.next_move(app.race, temper) == :cut(hedge)
+  hedge
+}
+
+test "the rival plays with the temper that was chosen" {
+  // In many gardens both tempers choose the same cut, which shows nothing.
+  seeds: List<u64> = [1, 2, 3, 4, 5, 6, 7]
+  expect seeds.count(seed => first_reply(seed, :gentle) != first_reply(seed, :cunning)) > 0
+}
+
 test "a new race starts only once this one is won" {
   var app = with_statues([3])
   app.start_next_race()

@@ -43,6 +43,13 @@ test "the command line chooses the garden and the rival" {
   expect main() == 0 and Stdout.out.contains("garden 18446744073709551615, gentle rival")
 }
 
+test "with no options, the garden is random and the rival is cunning" {
+  run_as_written()
+  Random.below.answer_next(123_456)
+  Stdin.after(1s, "q")
+  expect main() == 0 and Stdout.out.contains("garden 123456, cunning rival")
+}
+
 test "a garden or a rival that doesn't exist is refused" {
   Env.arguments = [
     each("--garden=-1", "--garden=18446744073709551616", "--garden=x", "--rival=kind"),
