@@ -12,6 +12,16 @@ test "the cursor hops to the next hedge, and stops at the last" {
   expect aim.moved(maze, :left) == aim and aim.moved(maze, :up) == aim
 }
 
+test "going up or down, the cursor comes back to its column after a row with no hedge there" {
+  var maze = Maze.comb()
+  expect maze.cut(Edge { low: 16, high: 27 }) == Edge { low: 11, high: 12 }
+  aim = Aim.at(Edge { low: 8, high: 19 })
+  aside = aim.moved(maze, :down)
+  expect aside.hedge == Edge { low: 11, high: 12 }
+  expect aside.moved(maze, :down).hedge == Edge { low: 19, high: 30 }
+  expect aside.moved(maze, :up) == aim
+}
+
 test "the arrows reach every hedge, and nothing else" (seed: u64) {
   maze = Game.new(seed).maze
   var reached = Set<Edge>(), waiting: List<Aim> = [Aim.nearest(maze, grid.block_of(0))]

@@ -1,5 +1,5 @@
 // Plays from the keyboard, and compares every screen on the way with the plain model.
-import extra/tui { Color }
+import extra/tui { Color, Run }
 import ./board
 import ./game { Game, Side }
 import ./grid { Edge }
@@ -39,9 +39,26 @@ fn expect_maze(seen: Picture, passages: [Edge]) {
     mark = seen.on_edge(passage)
     if mark.text == "XX" { continue }
     expect mark.text == ["  ", " ,", ",,", "░░"][4 * (97 - position) / 98]
-    :rgb(lightness, _, _) = mark.style.background else panic("it has no shade")
-    expect lightness > older
-    older = lightness
+    expect lightness(mark) > older
+    older = lightness(mark)
+  }
+}
+
+fn lightness(mark: Run) -> Int {
+  :rgb(level, _, _) = mark.style.background else panic("it has no shade")
+  level
+}
+
+// An empty square is no darker than all of its passages, and no lighter.
+fn expect_ground(seen: Picture, passages: [Edge]) {
+  for square in model.squares {
+    around = passages
+      .filter(passage => passage.low == square or passage.high == square)
+      .map(passage => seen.on_edge(passage))
+    ground = seen.on_square(square)
+    if ground.text != "  " or around.any(mark => mark.text == "XX") { continue }
+    expect around.any(mark => lightness(mark) <= lightness(ground))
+    expect around.any(mark => lightness(mark) >= lightness(ground))
   }
 }
 
@@ -107,6 +124,7 @@ fn check_and_press(edit screen: Screen, key: Str) {
   closing = race.maze.passages.filter(passage => not after.has(passage))
   expect seen.edges_marked("XX") == closing
   expect_maze(seen, race.maze.passages)
+  expect_ground(seen, race.maze.passages)
   expect_pieces(seen, race)
   expect_ways(seen, race, after)
   expect_loop(seen, race)

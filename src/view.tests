@@ -47,6 +47,15 @@ test "it says why a step did nothing" {
   expect screen.press("w").contains("There's a hedge in the way.")
 }
 
+test "the last line lists the keys that work just then" {
+  var screen = Screen.new(1)
+  expect screen.text().lines()[21].starts_with("Arrows walk · Space follow dots")
+  expect screen.press("\r").lines()[21].starts_with("Arrows aim · Tab next that matters")
+  expect screen.press("\r").lines()[21].starts_with("Space hurry")
+  while screen.state.phase() != :over { _ = screen.press("     \r\r") }
+  expect screen.text().lines()[21].starts_with("n next garden")
+}
+
 test "holding Space walks, and never cuts" {
   var screen = Screen.new(1)
   text = screen.press(" ".repeat(10))
