@@ -18,6 +18,7 @@
 4. My rival plays by my rules: up to three steps, never through a hedge, and then one cut.
 5. Only I can collect my statues, by walking onto them, and the first to collect them all wins.
 6. The race starts level: my rival's half of the garden is mine, turned around.
+7. Taking back a step never undoes a cut or gains me a step.
 
 ## Other rules
 - You always go first, from the top left. The last statue wins at once, with no cut and no reply.
@@ -25,6 +26,9 @@
   to its opposite.
 - Gardeners don't block each other, and neither do their statues. The outer wall can't be cut.
 - Bumping into a hedge doesn't use up a step.
-- Taking back a step puts back any statue that it collected. A cut can't be taken back.
+- Taking back a step puts back any statue that it collected. The winning step can't be taken back.
+  If you stopped walking early, that choice is taken back first.
+- A changed distance is green if it's good for you and red if it's bad, whoever makes the cut.
+- `n` goes on to the garden with the next number, against the same rival. After the last comes 0.
 - The rival previews its cut for a moment before it makes it.
 - The race waits while the rules are open or the window is too small. It isn't saved when you quit.

@@ -58,16 +58,33 @@ Arrows aim · Tab next that matters · Enter cut · u undo · ? rules · q quit
   gardener's true distance to their nearest statue in that maze. Drawing it is only tested.
 - Each gardener gets three steps at most, only through passages, and a cut ends their turn. A step
   collects the walker's own statue on that square, and no other. The race stops just when someone
-  has no statues left, and they win. Taking a step back is only tested.
+  has no statues left, and they win.
+- Confirming a cut makes the one that was previewed, with the distances that it gave. The rival too
+  only cuts what it has previewed. There's always a hedge to cut.
+- Taking back a step returns to the race just as it was before that step. It never undoes a cut or
+  a win, moves the rival or gains a step.
+- A race changes only by a step, by your taking one back, or by the cut under the cursor. It's
+  replaced by a new one only once it's over, and the rival keeps its temper.
+- Every new garden is level: the rival's start, statues and routes are yours after half a turn, and
+  each passage is next in age to its opposite. You each have five statues, and no two things start
+  on one square. You go first, so this doesn't say that you're equally likely to win.
+- The rival only proposes moves that are allowed. Planting a garden, your actions and the rival's
+  never panic.
 
-These rest on two one-line definitions, `Edge.joins` and `Maze.is_hedge`.
+The proofs stop at `App`, in app.stet, and say nothing about keys, time or the screen. They rest on
+two one-line definitions, `Edge.joins` and `Maze.is_hedge`, and don't cover running out of memory.
 
 ## What's only tested
-- A new garden, with its statues, is the same from both sides.
-- The keys, the cursor, the shading and the rest of the screen. That includes that Enter makes the
-  cut that was previewed, and that the distances on the screen match a plain model's.
-- The rival's choices, and that its races come to an end. That each of its moves is allowed is also
-  checked as it's made.
+- What each key does, such as that Enter confirms and that each arrow goes its own way.
+- The screen. In generated play and in whole races, on both gardeners' turns, each screen is read
+  back and compared with the race and a plain model: the hedges, shading, pieces, dots and score,
+  and the preview's cursor, loop, closing passage, distances and colors. The cut then has to do
+  what that screen showed.
+- Where the cursor goes, and which cuts Tab stops at.
+- That a garden's number gives the same garden, that statues are spread out, and that planting
+  comes to an end.
+- The rival's choices and pace, and that its races come to an end.
+- The command line, and putting the terminal back.
 
 ## The files in src/
 | File | What it has |
@@ -75,7 +92,7 @@ These rest on two one-line definitions, `Edge.joins` and `Maze.is_hedge`.
 | grid.stet | Squares, and the edges between them |
 | signposts.stet | The tree that gives the maze its one route |
 | maze.stet | Passages by age, routes and cuts |
-| planting.stet | Random gardens |
+| planting.stet, planting_proofs.stet | Random gardens, and why they're level |
 | game.stet | Turns, statues and the winner |
 | preview.stet | Distances, and what a cut would do to them |
 | rival.stet | The program's gardener |
@@ -83,3 +100,5 @@ These rest on two one-line definitions, `Edge.joins` and `Maze.is_hedge`.
 | board.stet, sidebar.stet, view.stet | The screen and its keys |
 | main.stet | The command line and the terminal |
 | model.tests | The plain maze that tests compare with |
+| screens.tests | Running the view with no terminal, and reading its screen back |
+| play.tests | Every screen of a race, compared with the plain maze |
