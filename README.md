@@ -72,7 +72,8 @@ Arrows aim · Tab next that matters · Enter cut · u undo · ? rules · q quit
   never panic.
 
 The proofs stop at `App`, in app.stet, and say nothing about keys, time or the screen. They rest on
-two one-line definitions, `Edge.joins` and `Maze.is_hedge`, and don't cover running out of memory.
+a few one-line definitions, such as `Edge.joins`, `Maze.is_hedge`, `row_of` and `column_of`, and
+don't cover running out of memory.
 
 ## What's only tested
 - What each key does, such as that Enter confirms and that each arrow goes its own way.

@@ -28,6 +28,22 @@ pub table Direction | columns: Int | rows: Int {
 
 // Returns none at the garden's wall.
 pub fn neighbor(square: Square, direction: Direction) -> Square? {
+  claim (result is none) == match direction {
+    :up => row_of(square) == 0
+    :down => row_of(square) == height - 1
+    :left => column_of(square) == 0
+    :right => column_of(square) == width - 1
+  }
+
+  claim if result is some(next) {
+    next - square == match direction {
+      :up => -width
+      :down => width
+      :left => -1
+      :right => 1
+    }
+  }
+
   column = column_of(square) + direction.columns
   row = row_of(square) + direction.rows
   if 0 <= column < width and 0 <= row < height { row * width + column } else { none }
@@ -56,7 +72,11 @@ pub fn Edge.joins(self, a: Square, b: Square) -> Bool {
   (@low == a and @high == b) or (@low == b and @high == a)
 }
 
-pub fn Edge.opposite(self) -> Edge { Edge { low: opposite(@high), high: opposite(@low) } }
+pub fn Edge.opposite(self) -> Edge {
+  claim result.joins(opposite(@low), opposite(@high))
+
+  Edge { low: opposite(@high), high: opposite(@low) }
+}
 
 // Every edge inside the garden, in reading order.
 pub const edges: List<Edge> = list_edges()
