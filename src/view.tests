@@ -11,6 +11,12 @@ test "an arrow or its letter takes a step, which can be taken back" {
   expect screen.press(each("u", "\x7f")).contains("3 steps left")
 }
 
+test "Backspace takes back a step on a terminal that sends it as Ctrl-H" {
+  var screen = Screen.new(1)
+  expect screen.press("d").contains("2 steps left")
+  expect screen.press("\x08").contains("3 steps left")
+}
+
 // Each way's keys, and how far it goes in columns and rows.
 table Way | arrow: Str | letter: Str | vi_letter: Str | columns: Int | rows: Int {
   north   | "\x1b[A"   | "w"         | "k"            | 0            | -1
