@@ -17,6 +17,23 @@ test "Backspace takes back a step on a terminal that sends it as Ctrl-H" {
   expect screen.press("\x08").contains("3 steps left")
 }
 
+// Terminals send some keys in more than one way. `usual` is the one that the other tests press.
+table Spelling | usual: Str | other: Str {
+  up           | "\x1b[A"   | "\x1bOA"
+  down         | "\x1b[B"   | "\x1bOB"
+  right        | "\x1b[C"   | "\x1bOC"
+  left         | "\x1b[D"   | "\x1bOD"
+  enter        | "\r"       | "\x1bOM"
+  backspace    | "\x7f"     | "\x08"
+}
+
+test "a key does the same however the terminal sends it" {
+  key = each(Spelling.all)
+  before = each("  ", "  \r", "   ", "   \r", "  ?")
+  var usual = Screen.new(919), other = Screen.new(919)
+  expect other.press(before + key.other) == usual.press(before + key.usual)
+}
+
 // Each way's keys, and how far it goes in columns and rows.
 table Way | arrow: Str | letter: Str | vi_letter: Str | columns: Int | rows: Int {
   north   | "\x1b[A"   | "w"         | "k"            | 0            | -1
