@@ -107,9 +107,14 @@ fn handle_keys(edit state: App) {
 
   if ui.is_pressed(:tab) { state.aim_at_next_that_matters() }
   if ui.is_pressed(:enter) { state.confirm() }
-  if ui.is_pressed(:char('u')) or ui.is_pressed(:backspace) { state.take_back() }
+  if ui.is_pressed(:char('u')) or is_backspace_pressed() { state.take_back() }
   if ui.is_pressed(:char('n')) { state.start_next_race() }
   if ui.is_pressed(:char('?')) { state.is_reading_rules = true }
+}
+
+// Some terminals send Backspace as Ctrl-H.
+fn is_backspace_pressed() -> Bool {
+  ui.is_pressed(:backspace) or ui.is_pressed(:char('h'), mods: :ctrl)
 }
 
 fn pace_rival(edit state: App) {
