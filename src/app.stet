@@ -43,6 +43,15 @@ pub type App {
       or (@race.turn == :you and (old @race).is_step_from(@race))
       or (@race.is_cut_from(old @race) and @race.maze.passages.last() == (old @aim)?.hedge)
   }
+  // The earlier races are the ones that really were. A step adds the race that it started from, and
+  // a step back returns to the last of those.
+  claim every method except [start_next_race] {
+    if @earlier.size > old @earlier.size {
+      identical(@earlier, old @earlier + [old @race])
+    } else if @race.turn == :you and (old @race).turn == :you {
+      identical(@earlier + [@race], (old @earlier + [old @race])[..=@earlier.size])
+    }
+  }
   claim every method { @temper == old @temper }
 
 pub fn App.new(seed: u64, temper: Temper) -> App {

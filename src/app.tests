@@ -39,6 +39,15 @@ test "taking back a step puts back the statue that it collected" {
   expect app.race.you.square == 0 and app.race.steps_left == 3
 }
 
+test "a statue is put back whichever step collected it" {
+  statue: Square = each(1..=3)
+  var app = with_statues([statue, 10])
+  for _ in 0..statue { app.follow_way() }
+  expect app.race.you.statues == [10]
+  app.take_back()
+  expect app.race.you == Gardener { square: statue - 1, statues: [statue, 10] }
+}
+
 test "you can stop early, and change your mind" {
   var app = with_statues([10])
   app.follow_way()
