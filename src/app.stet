@@ -52,6 +52,12 @@ pub type App {
       identical(@earlier + [@race], (old @earlier + [old @race])[..=@earlier.size])
     }
   }
+  // Nothing that the player does on the rival's turn moves the rival or its cursor.
+  claim every pub method except [advance_rival] {
+    if (old @race).turn == :rival and (old @race).winner() is none {
+      identical(@race, old @race) and @aim == old @aim
+    }
+  }
   claim every method { @temper == old @temper }
 
 pub fn App.new(seed: u64, temper: Temper) -> App {

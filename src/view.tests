@@ -100,9 +100,10 @@ test "the rival takes its turn at a pace that can be followed" {
 
 test "Space hurries the rival, and no other key makes its moves" {
   var screen = Screen.new(1)
-  before = screen.press("   \r")
-  expect screen.press("wasd\t\run") == before
-  expect screen.press("     ").contains("Your turn: 3 steps left")
+  beats = each(0..5)
+  before = screen.press("   \r" + " ".repeat(beats))
+  for key in "wasd\t\run".chars { expect screen.press("{key}") == before }
+  expect screen.press(" ".repeat(5 - beats)).contains("Your turn: 3 steps left")
 }
 
 test "a gardener who never walks loses, and can race again" {
