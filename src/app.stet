@@ -62,6 +62,7 @@ pub type App {
 
 pub fn App.new(seed: u64, temper: Temper) -> App {
   claim never panics
+  claim result.seed == seed and result.temper == temper and identical(result.race, Game.new(seed))
 
   App { seed, temper, race: Game.new(seed) }
 }
@@ -235,6 +236,9 @@ pub fn App.start_next_race(edit self) {
 
   // A race that's still on can't be lost this way.
   claim if (old self).phase() != :over { identical(self, old self) }
+  claim if (old self).phase() == :over {
+    @seed == old @seed +% 1 and identical(@race, Game.new(@seed))
+  }
 
   if @phase() == :over { self = App.new(@seed +% 1, @temper) }
 }
