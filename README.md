@@ -68,8 +68,8 @@ Arrows aim · Tab next that matters · Enter cut · u undo · ? rules · q quit
 - Every new garden is level: the rival's start, statues and routes are yours after half a turn, and
   each passage is next in age to its opposite. You each have five statues, and no two things start
   on one square. You go first, so this doesn't say that you're equally likely to win.
-- The rival only proposes moves that are allowed. Planting a garden, your actions and the rival's
-  never panic.
+- The rival only proposes moves that are allowed. Planting a garden always comes to an end. It,
+  your actions and the rival's never panic.
 
 The proofs stop at `App`, in app.stet, and say nothing about keys, time or the screen. They rest on
 a few one-line definitions, such as `Edge.joins`, `Maze.is_hedge`, `row_of` and `column_of`, and
@@ -82,8 +82,7 @@ don't cover running out of memory.
   and the preview's cursor, loop, closing passage, distances and colors. The cut then has to do
   what that screen showed.
 - Where the cursor goes, and which cuts Tab stops at.
-- That a garden's number gives the same garden, that statues are spread out, and that planting
-  comes to an end.
+- That a garden's number gives the same garden in every version, and that statues are spread out.
 - The rival's choices and pace, and that its races come to an end.
 - The command line, and putting the terminal back.
 

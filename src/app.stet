@@ -61,6 +61,7 @@ pub type App {
   claim every method { @temper == old @temper }
 
 pub fn App.new(seed: u64, temper: Temper) -> App {
+  claim terminates
   claim never panics
   claim result.seed == seed and result.temper == temper and identical(result.race, Game.new(seed))
 

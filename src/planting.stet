@@ -27,6 +27,7 @@ pub spec fn is_in_opposite_pairs(passages: [Edge]) -> Bool {
 
 // Returns a whole maze's passages, oldest first.
 pub fn plan_passages(edit rng: Rng) -> List<Edge> {
+  claim terminates
   claim is_whole_maze(result) and is_in_opposite_pairs(result)
 
   var is_dug = [false; square_count], ends: List<Square> = [middle], half = List<Edge>()
@@ -37,6 +38,9 @@ pub fn plan_passages(edit rng: Rng) -> List<Edge> {
     invariant is_both_halves(both, half)
     invariant every end in ends { is_dug[end] }
     invariant covers_frontier(ends, is_dug)
+
+    // Each time around, it digs a square or gives up an end.
+    decreases (square_count - both.size, ends.size)
 
     position = if rng.chance(carry_on_chance) { ends.size - 1 } else { rng.below(ends.size) }
     from = ends[position]
