@@ -44,16 +44,27 @@ pub fn Aim.moved(self, maze: Maze, direction: Direction) -> Aim {
   Aim { hedge: next else @hedge, column: @column }
 }
 
+// Whether cutting there is allowed, and would change either gardener's distance.
+pub spec fn matters(race: Game, hedge: Edge) -> Bool {
+  shown = Preview.of(race, hedge) else return false
+  shown.your_distance != preview.distance(race.maze, race.you)
+    or shown.rival_distance != preview.distance(race.maze, race.rival)
+}
+
 // Goes on, in reading order and around again, to a cut that changes either gardener's distance.
 // Returns none if there isn't one.
 pub fn Aim.next_that_matters(self, race: Game) -> Aim? {
-  claim if result is some(next) { race.maze.is_hedge(next.hedge) }
+  require race.winner() is none
+  claim if result is some(next) { race.maze.is_hedge(next.hedge) and matters(race, next.hedge) }
+  claim if result is none {
+    every hedge: Edge { not matters(race, hedge) }
+  }
 
   hedges = race.maze.hedges()
   start = hedges.find(@hedge) else panic("the cursor is on a hedge")
   now = (preview.distance(race.maze, race.you), preview.distance(race.maze, race.rival))
   for hedge in hedges[start + 1..] + hedges[..=start] {
-    shown = try Preview.of(race, hedge)
+    shown = Preview.of(race, hedge) else panic("any hedge can be cut")
     if (shown.your_distance, shown.rival_distance) != now { return Aim.at(hedge) }
   }
 

@@ -1,5 +1,5 @@
 // The state of the interface, and what the player can do to it. It knows nothing of keys or time.
-import ./aim { Aim }
+import ./aim { Aim, matters }
 import ./game { Game }
 import ./grid { Direction, Edge, Square }
 import ./preview { Preview }
@@ -148,6 +148,15 @@ fn first_aim(race: Game) -> Aim { Aim.nearest(race.maze, grid.block_of(race.you.
 pub fn App.aim_at_next_that_matters(edit self) {
   claim never panics
   claim identical(@race, old @race)
+
+  // The cursor lands on a cut that changes a distance. If there's none, the player is told so.
+  claim if (old self).phase() == :aiming {
+    if any hedge: Edge { matters(@race, hedge) } {
+      @aim is some(next) and matters(@race, next.hedge)
+    } else {
+      @aim == old @aim and @refusal == :no_cut_matters
+    }
+  }
 
   if @phase() == :aiming and @aim is some(aim) {
     if aim.next_that_matters(@race) is some(next) {

@@ -70,6 +70,15 @@ test "it says why a step did nothing" {
   expect screen.press("w").contains("There's a hedge in the way.")
 }
 
+test "it says why Tab did nothing, and the cut can still be made" {
+  var screen = Screen.new(3)
+  _ = screen.press("   ")
+  cursor = screen.picture().edges_marked("<>")
+  expect screen.press("\t").contains("No cut changes either distance")
+  expect screen.picture().edges_marked("<>") == cursor
+  expect screen.press("\r").contains("Your rival is walking.")
+}
+
 test "the last line lists the keys that work just then" {
   var screen = Screen.new(1)
   expect screen.text().lines()[21].starts_with("Arrows walk · Space follow dots")
