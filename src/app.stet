@@ -1,4 +1,6 @@
 // The state of the interface, and what the player can do to it. It knows nothing of keys or time.
+must not panic
+
 import ./aim { Aim, matters }
 import ./game { Game }
 import ./grid { Direction, Edge, Square }
