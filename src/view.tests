@@ -177,7 +177,7 @@ test "the preview's distances are those before and after the cut" (seed: u64, mo
 
 test "the race waits while the rules are open" {
   var screen = Screen.new(1)
-  before = screen.press(each("", "   \r"))
+  before = screen.press(each("", "   ", "   \r", "   \r    "))
   expect screen.press("?").contains("How to play")
   _ = screen.press("d ")
   _ = screen.wait(5s)
@@ -186,7 +186,7 @@ test "the race waits while the rules are open" {
 
 test "the race waits while the window is too small" {
   var screen = Screen.new(1)
-  before = screen.press(each("", "   \r", "?"))
+  before = screen.press(each("", "   ", "   \r", "   \r    ", "?"))
   screen.session.resize(each((79, 24), (80, 21)))
   expect screen.text().contains("needs 80 columns and 22 rows")
   _ = screen.press("d \r")
@@ -200,6 +200,13 @@ test "nothing is cut off in the smallest window" {
   screen.session.resize((80, 22))
   text = screen.press(each("", "   \t", "   \r    ", "?"))
   expect text.contains("q quit") and not text.contains("…")
+}
+
+test "a larger window shows the same race" {
+  var screen = Screen.new(1)
+  before = screen.press("   \t")
+  screen.session.resize(each((81, 22), (80, 25), (300, 100)))
+  expect screen.text().trim_end() == before.trim_end()
 }
 
 test "q quits from every screen" {
