@@ -116,6 +116,11 @@ fn expect_distances(seen: Picture, race: Game, after: [Edge]) {
   }
 }
 
+fn expect_verdict(seen: Picture, race: Game) {
+  expect seen.status().starts_with("You win!") == race.you.statues.is_empty()
+  expect seen.status().ends_with("and wins.") == race.rival.statues.is_empty()
+}
+
 // Checks the screen, presses a key, and checks that the maze did what that screen had promised.
 fn check_and_press(edit screen: Screen, key: Str) {
   seen = screen.picture()
@@ -129,6 +134,7 @@ fn check_and_press(edit screen: Screen, key: Str) {
   expect_ways(seen, race, after)
   expect_loop(seen, race)
   expect_distances(seen, race, after)
+  expect_verdict(seen, race)
 
   _ = screen.press(key)
   if cursor(seen) is not none and key == if race.turn == :you { "\r" } else { " " } {
@@ -148,7 +154,8 @@ test "whatever keys are pressed, the screen tells the truth" (seed: u64, choices
 }
 
 test "every screen of a whole race tells the truth" {
-  var screen = Screen.new(u64(each(1..=3)))
+  // The player loses garden 4 by one statue, and wins garden 14 by one.
+  var screen = Screen.new(u64(each(1, 2, 3, 4, 14)))
   while screen.state.phase() != :over {
     check_and_press(edit screen, " ")
     if screen.state.phase() != :aiming { continue }
