@@ -60,6 +60,7 @@ pub type App {
       identical(@race, old @race) and @aim == old @aim
     }
   }
+  claim every method except [start_next_race] { @seed == old @seed }
   claim every method { @temper == old @temper }
 
 pub fn App.new(seed: u64, temper: Temper) -> App {
