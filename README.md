@@ -9,8 +9,9 @@ around. Every cut is previewed before you make it.
     tmp/main
     tmp/main --garden 7 --rival gentle
 
-A garden's number always gives the same maze. A `gentle` rival only cuts shortcuts for itself, and
-the usual `cunning` one also tries to slow you down. The window needs 80 columns and 22 rows.
+A garden's number always gives the same maze. A `gentle` rival thinks only of its own way, though
+its cuts sometimes lengthen yours. The usual `cunning` one also tries to slow you down. The window
+needs 80 columns and 22 rows. The ages of passages show best with 256 colors or more.
 
 This is the last example after Space three times and Tab, without its colors:
 
@@ -63,8 +64,11 @@ Arrows aim · Tab next that matters · Enter cut · u undo · ? rules · q quit
   only cuts what it has previewed. There's always a hedge to cut.
 - Taking back a step returns to the race just as it was before that step. It never undoes a cut or
   a win, moves the rival or gains a step.
-- A race changes only by a step, by your taking one back, or by the cut under the cursor. It's
-  replaced by a new one only once it's over, and the rival keeps its temper.
+- A race changes only by a step, by your taking one back, or by the cut under the cursor. On the
+  rival's turn, you can hurry it, but nothing else that you do moves it or its cursor.
+- Skipping to a cut that changes either distance finds one whenever there is one.
+- Each race starts in the garden with its number. It's replaced only once it's over, by the garden
+  with the next number, and the rival keeps its temper.
 - Every new garden is level: the rival's start, statues and routes are yours after half a turn, and
   each passage is next in age to its opposite. You each have five statues, and no two things start
   on one square. You go first, so this doesn't say that you're equally likely to win.
@@ -81,7 +85,8 @@ don't cover running out of memory.
   back and compared with the race and a plain model: the hedges, shading, pieces, dots and score,
   and the preview's cursor, loop, closing passage, distances and colors. The cut then has to do
   what that screen showed.
-- Where the cursor goes, and which cuts Tab stops at.
+- Where the arrows take the cursor, and the order in which Tab goes through the cuts.
+- That Space's step is toward your nearest statue.
 - That a garden's number gives the same garden in every version, and that statues are spread out.
 - The rival's choices and pace, and that its races come to an end.
 - The command line, and putting the terminal back.
