@@ -37,6 +37,8 @@ pub fn figures(text: Str, name: Str, row: Size) -> Text {
   rows[row].words().list().join(" ")
 }
 
+pub fn square_at(column: Int, row: Int) -> Square { 11 * row + column }
+
 // The whole screen at one moment. `cells` has a run for each character, by row and then by column.
 pub type Picture { pub text: Text, cells: List<List<Run>> }
 
@@ -49,12 +51,17 @@ pub fn Screen.picture(edit self) -> Picture {
   Picture { text: frame.text(), cells }
 }
 
-// The two characters that are halfway between two squares, in the style of the first character. The
-// title and the wall are above the top row of squares.
-fn Picture.between(self, a: Square, b: Square) -> Run {
-  row = @cells[2 + a / 11 + b / 11]
+// The two cells that are halfway between two squares. The title and the wall are above the top row
+// of squares.
+pub fn Picture.cells_between(self, a: Square, b: Square) -> [Run] {
   column = 2 * (1 + a % 11 + b % 11)
-  Run { text: row[column].text + row[column + 1].text, style: row[column].style }
+  @cells[2 + a / 11 + b / 11][column..column + 2]
+}
+
+// Their two characters, in the style of the first.
+fn Picture.between(self, a: Square, b: Square) -> Run {
+  cells = @cells_between(a, b)
+  Run { text: cells[0].text + cells[1].text, style: cells[0].style }
 }
 
 pub fn Picture.on_square(self, square: Square) -> Run { @between(square, square) }

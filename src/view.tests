@@ -1,6 +1,7 @@
 import ./model
+import ./palettes
 import ./rival { Temper }
-import ./screens { Screen, figures }
+import ./screens { Screen, figures, square_at }
 
 const right = "\x1b[C"
 
@@ -207,6 +208,22 @@ test "a larger window shows the same race" {
   before = screen.press("   \t")
   screen.session.resize(each((81, 22), (80, 25), (300, 100)))
   expect screen.text().trim_end() == before.trim_end()
+}
+
+test "garden 0's statues, dots and weeds stand out on 16 colors" {
+  var screen = Screen.new(0)
+  (mark, from, to) = each(
+    ("▟", square_at(5, 0), square_at(5, 0)),
+    ("▜", square_at(3, 4), square_at(3, 4)),
+    ("•", square_at(4, 0), square_at(4, 0)),
+    ("◦", square_at(6, 8), square_at(6, 8)),
+    (",", square_at(0, 0), square_at(1, 0)),
+    ("░", square_at(3, 0), square_at(4, 0)),
+  )
+  seen = screen.picture()
+  cell = seen.cells_between(from, to).first_where(half => half.text == mark)
+    else panic("there's no {mark} there")
+  expect palettes.contrast(cell.style, :ansi16) >= 3.0
 }
 
 test "q quits from every screen" {
