@@ -1,4 +1,6 @@
+import colors { ColorSupport }
 import ./game { Gardener }
+import ./palettes { contrast, luminance, sent }
 
 fn drawn(race: Game, shown: Preview?, regrown: Edge? = none) -> List<Text> {
   var frame = Frame.new((columns, rows))
@@ -51,4 +53,61 @@ test "an older passage is always darker, and has as many weeds or more" {
   }
 
   expect [0, 30, 60, oldest_age].map(age => passage_mark(age).text) == ["  ", " ,", ",,", "░░"]
+}
+
+const color_palettes: List<ColorSupport> = [:ansi16, :ansi256, :true_color]
+
+test "on any terminal, an older passage is never lighter" {
+  palette = each(color_palettes)
+  shades = List.filled_by(oldest_age + 1, age => sent(passage_mark(age).style.background, palette))
+  for age in 1..=oldest_age { expect luminance(shades[age]) <= luminance(shades[age - 1]) }
+}
+
+test "on any terminal, the two gardeners have different colors" {
+  palette = each(color_palettes)
+  [yours, theirs] = each(
+    Side.all.map(side => gardener_mark(side).style.background),
+    Side.all.map(side => statue_mark(side).style.color),
+    Side.all.map(side => way_mark(side).style.color),
+  ) else panic("there are two sides")
+  expect sent(yours, palette) != sent(theirs, palette)
+}
+
+const grounds: List<Color> = List.filled_by(oldest_age + 1, age => gravel(age)) + [loop_yellow]
+
+test "on 16 colors, every mark stands out on every ground" {
+  for age in 0..=oldest_age { palettes.expect_clear_on_16_colors(passage_mark(age)) }
+  for side in Side.all {
+    palettes.expect_clear_on_16_colors(gardener_mark(side))
+    for ground in grounds {
+      palettes.expect_clear_on_16_colors(statue_mark(side, ground))
+      palettes.expect_clear_on_16_colors(way_mark(side, ground))
+    }
+  }
+}
+
+// These colors are the faintest that the marks may have, so that suiting 16 colors costs other
+// terminals nothing.
+const faintest_inks: [Color; 2] = [:rgb(10, 70, 215), :rgb(160, 10, 150)]
+const faintest_moss: Color = :rgb(95, 95, 0)
+
+fn expect_no_fainter(mark: Run, color: Color, background: Color) {
+  for palette in [ColorSupport.ansi256, :true_color] {
+    expect contrast(mark.style, palette) >= contrast(Style { color, background }, palette)
+  }
+}
+
+test "with 256 colors or more, no mark gets fainter" {
+  side = each(Side.all)
+  faintest = faintest_inks[Int(side)]
+  expect_no_fainter(gardener_mark(side), :rgb(255, 255, 255), faintest)
+  expect_no_fainter(statue_mark(side, loop_yellow), faintest, :rgb(255, 214, 64))
+  expect_no_fainter(way_mark(side, loop_yellow), faintest, :rgb(255, 214, 64))
+  for age in 0..=97 {
+    level = u8(255 - 125 * age / 97)
+    gray: Color = :rgb(level, level, level)
+    expect_no_fainter(passage_mark(age), faintest_moss, gray)
+    expect_no_fainter(statue_mark(side, gravel(age)), faintest, gray)
+    expect_no_fainter(way_mark(side, gravel(age)), faintest, gray)
+  }
 }

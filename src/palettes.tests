@@ -45,6 +45,15 @@ pub fn contrast(style: Style, palette: ColorSupport) -> F64 {
   ratio(sent(style.color, palette), sent(style.background, palette))
 }
 
+// Many terminals, including xterm, show bold text in the bright form of its color. Others don't, so
+// a mark has to stand out either way.
+pub fn expect_clear_on_16_colors(mark: Run) {
+  expect contrast(mark.style, :ansi16) >= 3.0
+  if mark.style.bold and sent(mark.style.color, :ansi16) is :numbered(n) and n < 8 {
+    expect contrast(Style { ..mark.style, color: :numbered(n + 8) }, :ansi16) >= 3.0
+  }
+}
+
 test "contrast is measured as WCAG does, in xterm's palette" {
   (color, background, expected): (Color, Color, Str) = each(
     (:black, :numbered(15), "21.0"),

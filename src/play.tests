@@ -4,6 +4,7 @@ import ./board
 import ./game { Game, Side }
 import ./grid { Edge }
 import ./model
+import ./palettes
 import ./screens { Picture, Screen, figures }
 
 // How each gardener is shown. Green is good news for the player, whoever makes the cut.
@@ -135,6 +136,7 @@ fn check_and_press(edit screen: Screen, key: Str) {
   expect_loop(seen, race)
   expect_distances(seen, race, after)
   expect_verdict(seen, race)
+  for mark in seen.marks() { palettes.expect_clear_on_16_colors(mark) }
 
   _ = screen.press(key)
   if cursor(seen) is not none and key == if race.turn == :you { "\r" } else { " " } {
