@@ -31,6 +31,7 @@ None.
   If you stopped walking early, that choice is taken back first.
 - On any terminal with color, the two gardeners' colors differ, and an older passage is never lighter
   than a younger one. In full color, each age has a shade of its own.
+- The oldest ground is lighter just behind a statue or a dot, so that they stand out.
 - A changed distance is green if it's good for you and red if it's bad, whoever makes the cut.
 - `n` goes on to the garden with the next number, against the same rival. After the last comes 0.
 - A rival's cut is safe if, after it, no walk of three steps or fewer collects all of your remaining

@@ -10,8 +10,11 @@ around. Every cut is previewed before you make it.
     tmp/main --garden 7 --rival gentle
 
 A garden's number always gives the same maze. A `gentle` rival thinks only of its own way, though
-its cuts sometimes lengthen yours. The usual `cunning` one also tries to slow you down. The window
-needs 80 columns and 22 rows. The ages of passages show best with 256 colors or more.
+its cuts sometimes lengthen yours. The usual `cunning` one also tries to slow you down.
+
+The window needs 80 columns and 22 rows. The ages of passages show best with 256 colors or more. With
+16, every statue, gardener, dot and weed has a contrast of at least 3 to 1 with its background. That's
+the WCAG ratio in xterm's usual palette, so a terminal with another palette may give less.
 
 This is the last example after Space three times and Tab, without its colors:
 
@@ -85,6 +88,8 @@ don't cover running out of memory.
   back and compared with the race and a plain model: the hedges, shading, pieces, dots and score,
   and the preview's cursor, loop, closing passage, distances and colors. The cut then has to do
   what that screen showed.
+- The colors, as 16, 256 and full color show them. On 16 colors, the contrast of each statue,
+  gardener, dot and weed is measured on every ground, and on each of those screens.
 - Where the arrows take the cursor, and the order in which Tab goes through the cuts.
 - That Space's step is toward your nearest statue.
 - That a garden's number gives the same garden in every version, and that statues are spread out.
@@ -106,4 +111,5 @@ don't cover running out of memory.
 | main.stet | The command line and the terminal |
 | model.tests | The plain maze that tests compare with |
 | screens.tests | Running the view with no terminal, and reading its screen back |
+| palettes.tests | What a terminal with fewer colors shows, and its contrast |
 | play.tests | Every screen of a race, compared with the plain maze |

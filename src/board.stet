@@ -11,7 +11,9 @@ pub const rows = 2 * grid.height + 1
 
 const hedge_green: Color = :rgb(12, 92, 20)
 const fresh_green: Color = :rgb(95, 215, 60)
-const moss: Color = :rgb(95, 95, 0)
+
+// A stronger tint would be yellow on 16 colors, and not black.
+const moss: Color = :rgb(55, 55, 35)
 const loop_yellow: Color = :rgb(255, 214, 64)
 const white: Color = :rgb(255, 255, 255)
 const black: Color = :rgb(0, 0, 0)
@@ -36,9 +38,19 @@ pub const regrown_mark = Run {
   style: Style { color: fresh_green, background: hedge_green },
 }
 
+// On 16 colors, these are dark blue and dark red. Magenta would be too faint for a dot, since xterm
+// brightens bold text.
 table ink(side: Side) -> Color {
-  :you   => :rgb(10, 70, 215)
-  :rival => :rgb(160, 10, 150)
+  :you   => :rgb(10, 60, 190)
+  :rival => :rgb(150, 10, 75)
+}
+
+// On 16 colors, any darker gravel is dark gray, on which neither ink stands out.
+const darkest_behind_ink: u8 = 160
+
+fn behind_ink(ground: Color) -> Color {
+  is_too_dark = ground is :rgb(level, _, _) and level < darkest_behind_ink
+  if is_too_dark { gray(darkest_behind_ink) } else { ground }
 }
 
 pub fn gardener_mark(side: Side) -> Run {
@@ -51,14 +63,14 @@ pub fn gardener_mark(side: Side) -> Run {
 pub fn statue_mark(side: Side, ground: Color = gravel(0)) -> Run {
   Run {
     text: if side == :you { "▟▙" } else { "▜▛" },
-    style: Style { color: ink(side), background: ground },
+    style: Style { color: ink(side), background: behind_ink(ground) },
   }
 }
 
 pub fn way_mark(side: Side, ground: Color = gravel(0)) -> Run {
   Run {
     text: if side == :you { "•" } else { "◦" },
-    style: Style { color: ink(side), background: ground, bold: true },
+    style: Style { color: ink(side), background: behind_ink(ground), bold: true },
   }
 }
 
@@ -67,10 +79,9 @@ pub const oldest_age = square_count - 2
 
 // Gravel darkens as it ages. It's gray because a terminal with 256 colors has many grays, and would
 // turn the shades of a warmer color into pinks and greens.
-fn gravel(age: Int) -> Color {
-  level = u8(255 - 125 * age / oldest_age)
-  :rgb(level, level, level)
-}
+fn gravel(age: Int) -> Color { gray(u8(255 - 125 * age / oldest_age)) }
+
+fn gray(level: u8) -> Color { :rgb(level, level, level) }
 
 // Weeds come up in a passage as it ages.
 pub fn passage_mark(age: Int) -> Run {
