@@ -1,3 +1,5 @@
+import ./game { Gardener }
+import ./grid { Edge }
 import ./model
 import ./palettes
 import ./rival { Temper }
@@ -114,6 +116,53 @@ test "Space hurries the rival, and no other key makes its moves" {
   before = screen.press("   \r" + " ".repeat(beats))
   for key in "wasd\t\run".chars { expect screen.press("{key}") == before }
   expect screen.press(" ".repeat(5 - beats)).contains("Your turn: 3 steps left")
+}
+
+// Each of the player's turns is three steps along the dots, that many Tabs and a cut. This stops as
+// the rival previews its reply to the last.
+fn close_finish(seed: u64, temper: Temper, tabs: [Size]) -> Screen {
+  var screen = Screen.new(seed, temper)
+  _ = screen.press(tabs.map(count => "   " + "\t".repeat(count) + "\r    ").join(" "))
+  screen
+}
+
+fn edge_at(a: (Int, Int), b: (Int, Int)) -> Edge {
+  Edge { low: square_at(a.0, a.1), high: square_at(b.0, b.1) }
+}
+
+// Checks the rival's preview, and that it then makes that cut.
+fn Screen.expect_reply(edit self, hedge: Edge, yours: Str, theirs: Str) {
+  expect @picture().edges_marked("<>") == [hedge]
+  expect figures(@text(), "@@ You", 1) == yours and figures(@text(), "&& Rival", 1) == theirs
+  expect @press(" ").contains("Your turn") and @state.race.maze.passages.last() == hedge
+}
+
+test "the cunning rival stops a win, and doesn't cut a shortcut that it would never use" {
+  var screen = close_finish(631, :cunning, [11, 11, 2, 5, 9, 3, 2, 3])
+  expect screen.state.race.you == Gardener { square: square_at(6, 4), statues: [square_at(7, 6)] }
+  screen.expect_reply(edge_at((7, 5), (8, 5)), "3 → 5 2 more", "11 → 9 2 fewer")
+  expect screen.state.regrown == edge_at((7, 5), (7, 6))
+}
+
+test "the cunning rival stops a win even if that lengthens its own way" {
+  var screen = close_finish(254, :cunning, [1, 4, 1, 1, 6, 0, 0, 1, 0, 0, 0, 1, 6])
+  expect screen.state.race.you == Gardener { square: square_at(6, 3), statues: [square_at(6, 0)] }
+  screen.expect_reply(edge_at((7, 2), (7, 3)), "3 → 5 2 more", "23 → 25 2 more")
+  expect screen.state.regrown == edge_at((6, 2), (6, 3))
+}
+
+test "the cunning rival cuts its shortcut if nothing can stop the win" {
+  var screen = close_finish(78, :cunning, [2, 11, 9, 1, 1, 1, 1])
+  expect screen.state.race.you == Gardener { square: square_at(7, 6), statues: [square_at(8, 6)] }
+  screen.expect_reply(edge_at((4, 0), (5, 0)), "1 → 1 the same", "16 → 6 10 fewer")
+  expect screen.press(" ").contains("You win!")
+}
+
+test "the gentle rival doesn't try to stop a win" {
+  var screen = close_finish(53, :gentle, [2, 3, 1, 1, 1, 6, 1])
+  expect screen.state.race.you == Gardener { square: square_at(8, 3), statues: [square_at(10, 4)] }
+  screen.expect_reply(edge_at((5, 5), (5, 6)), "3 → 3 the same", "9 → 6 3 fewer")
+  expect screen.press("   ").contains("You win!")
 }
 
 test "a gardener who never walks loses, and can race again" {
