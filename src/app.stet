@@ -32,6 +32,10 @@ pub type App {
   claim if @earlier.last() is some(before) { @race.is_step_from(before) }
   // The cursor is always on a cut that's allowed.
   claim if @aim is some(aim) { @race.winner() is none and @race.maze.is_hedge(aim.hedge) }
+  // The cunning rival never aims at a cut that leaves the player a win that it could have stopped.
+  claim if @temper == :cunning and @race.turn == :rival and @aim is some(aim) {
+    not rival.throws_race_away(@race, aim.hedge)
+  }
   // The player is never left walking with no steps.
   claim @race.steps_left > 0
     or @aim is not none

@@ -39,6 +39,21 @@ pub fn steps_to_statue(passages: [Edge], gardener: Gardener) -> Int {
   gardener.statues.filter_map(statue => steps[statue]).min() else panic("no statue can be reached")
 }
 
+// Tries every walk of up to that many steps, including those that turn back.
+pub fn can_collect_all(passages: [Edge], gardener: Gardener, steps: Size) -> Bool {
+  statues = gardener.statues.filter(statue => statue != gardener.square)
+  if statues.is_empty() { return true }
+  if steps == 0 { return false }
+  for passage in passages {
+    for (from, to) in [(passage.low, passage.high), (passage.high, passage.low)] {
+      if from != gardener.square { continue }
+      if can_collect_all(passages, Gardener { square: to, statues }, steps - 1) { return true }
+    }
+  }
+
+  false
+}
+
 // Joining every square with one passage fewer than there are squares leaves no room for a loop.
 pub fn has_one_route_everywhere(passages: [Edge]) -> Bool {
   passages.size == square_count - 1 and distances(passages, 0).all(steps => steps is not none)

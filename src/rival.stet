@@ -12,6 +12,28 @@ pub table Temper | spite: Int {
 
 pub type Move = step(Square) | cut(Edge)
 
+// Whether `walk` leads from the gardener past all of their statues, in three steps or fewer. Unlike
+// a route, it may turn back.
+pub spec fn is_winning_walk(maze: Maze, gardener: Gardener, walk: [Square]) -> Bool {
+  1 <= walk.size <= 4
+    and walk[0] == gardener.square
+    and every i in 1..walk.size { maze.connects(walk[i - 1], walk[i]) }
+    and every statue in gardener.statues { walk.has(statue) }
+}
+
+// Whether the cut is allowed, and leaves the other gardener no way to win on their next turn.
+pub spec fn is_safe(race: Game, hedge: Edge) -> Bool {
+  shown = Preview.of(race, hedge) else return false
+  every walk: List<Square> {
+    not is_winning_walk(shown.maze, race.gardener(race.turn.other), walk)
+  }
+}
+
+// Whether the cut leaves a win that another cut would have stopped.
+pub spec fn throws_race_away(race: Game, hedge: Edge) -> Bool {
+  not is_safe(race, hedge) and any other: Edge { is_safe(race, other) }
+}
+
 // Returns a move for whoever's turn it is: a step toward their nearest statue while they have any
 // steps left, and then the cut that suits them best.
 pub fn next_move(race: Game, temper: Temper) -> Move {
@@ -20,6 +42,8 @@ pub fn next_move(race: Game, temper: Temper) -> Move {
     :step(to) => race.steps_left > 0 and race.maze.connects(race.gardener(race.turn).square, to)
     :cut(hedge) => race.steps_left == 0 and race.maze.is_hedge(hedge)
   }
+
+  claim if temper == :cunning and result is :cut(hedge) { not throws_race_away(race, hedge) }
 
   if race.steps_left > 0 {
     return :step(preview.way_to_statue(race.maze, race.gardener(race.turn))[1])

@@ -1,4 +1,6 @@
+import random
 import ./game { Side }
+import ./model
 
 // Plays both sides, and returns the winner and how many cuts were made.
 fn play_out(seed: u64, yours: Temper, theirs: Temper) -> (Side, Int) {
@@ -51,6 +53,40 @@ test "a gentle gardener cuts its own shortcut" {
   )
   expect race.step(7) and race.step(6) and race.step(5)
   expect next_move(race, :gentle) == :cut(Edge { low: 5, high: 16 })
+}
+
+// The rival has taken its steps. The player has up to three statues within four steps, and
+// sometimes one that's far away.
+fn near_the_end(seed: u64) -> Game {
+  var rng = random.new(seed)
+  garden = Game.new(seed)
+  hedge = rng.choice(garden.maze.hedges()) else panic("a maze always has hedges")
+  square: Square = rng.below(grid.square_count)
+  steps = model.distances(model.after_cut(garden.maze.passages, hedge), square)
+  reach = 1 + rng.below(4)
+  var statues = model.squares.filter(other => steps[other] is some(away) and 1 <= away <= reach)
+  rng.shuffle(edit statues)
+  statues.truncate(1 + rng.below(3))
+  if rng.chance(0.2) { statues.push((square + 49) % grid.square_count) }
+
+  var race = Game.on(garden.maze, Gardener { square, statues }, garden.rival)
+  expect race.cut(hedge) is not none
+  while next_move(race, :gentle) is :step(to) { expect race.step(to) }
+  race
+}
+
+test "near the end, each temper chooses as the rules say" (seed: u64) {
+  race = near_the_end(seed)
+  hedges = race.maze.hedges()
+  safe = hedges.filter(hedge => {
+    not model.can_collect_all(model.after_cut(race.maze.passages, hedge), race.you, 3)
+  })
+
+  for temper in Temper.all {
+    choices = if temper == :cunning and not safe.is_empty() { safe } else { hedges }
+    best = choices.sorted_by(hedge => cost_of_cut(race, hedge, temper))[0]
+    expect next_move(race, temper) == :cut(best)
+  }
 }
 
 test "its moves are all allowed, and its races end" {
