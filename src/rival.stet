@@ -4,10 +4,13 @@ import ./grid { Edge, Square }
 import ./maze { Maze }
 import ./preview { Preview }
 
+part rival_proofs
+
 // `spite` is how much a step added to the other gardener's way counts, beside one saved on its own.
-pub table Temper | spite: Int {
-  gentle         | 0
-  cunning        | 1
+// A temper that `stops_wins` makes a safe cut whenever there is one, whatever that costs.
+pub table Temper | spite: Int | stops_wins: Bool {
+  gentle         | 0          | false
+  cunning        | 1          | true
 }
 
 pub type Move = step(Square) | cut(Edge)
@@ -45,12 +48,44 @@ pub fn next_move(race: Game, temper: Temper) -> Move {
 
   claim if temper == :cunning and result is :cut(hedge) { not throws_race_away(race, hedge) }
 
+  // It passes over the cheapest cut only if it's cunning, and that cut would throw the race away.
+  claim if result is :cut(hedge)
+      and race.maze.hedges().min_by(each => cost_of_cut(race, each, temper)) is some(cheapest) {
+    hedge == cheapest or (temper == :cunning and throws_race_away(race, cheapest))
+  }
+
   if race.steps_left > 0 {
     return :step(preview.way_to_statue(race.maze, race.gardener(race.turn))[1])
   }
 
-  best = race.maze.hedges().min_by(hedge => cost_of_cut(race, hedge, temper))
-  :cut(best else panic("a maze always has hedges"))
+  best = race.maze.hedges().min_by(hedge => {
+    (temper.stops_wins and leaves_a_win(race, hedge), cost_of_cut(race, hedge, temper))
+  })
+
+  chosen = best else panic("a maze always has hedges")
+  prove every other: Edge {
+    if is_safe(race, other) { race.maze.hedges().has(other) }
+  }
+
+  prove if temper == :cunning {
+    every other in race.maze.hedges() {
+      leaves_a_win(race, other) or not leaves_a_win(race, chosen)
+    }
+  }
+
+  prove if temper == :cunning {
+    every other in race.maze.hedges() { not is_safe(race, other) or is_safe(race, chosen) }
+  }
+
+  :cut(chosen)
+}
+
+// Whether the other gardener could collect all of their statues on the turn after this cut.
+fn leaves_a_win(race: Game, hedge: Edge) -> Bool {
+  claim result == not is_safe(race, hedge)
+
+  shown = Preview.of(race, hedge) else panic("any hedge can be cut")
+  tour_steps(shown.maze, race.gardener(race.turn.other)) <= game.steps_per_turn
 }
 
 fn cost_of_cut(race: Game, hedge: Edge, temper: Temper) -> Int {
@@ -68,12 +103,20 @@ fn effort(maze: Maze, gardener: Gardener) -> Int {
 // The fewest steps that collect every statue, if the maze stayed as it is. Each passage that leads
 // to a statue is walked there and back, apart from those on the way to the farthest one.
 fn tour_steps(maze: Maze, gardener: Gardener) -> Int {
+  claim (result <= 3) == any walk: List<Square> { is_winning_walk(maze, gardener, walk) }
+
   var visited = Set<Square>(), farthest = 0
-  for statue in gardener.statues {
+  spec var ways: List<List<Square>> = []
+  for done, statue in gardener.statues {
+    invariant are_ways(ways, maze, gardener.square, gardener.statues[..done])
+    invariant is_summary(ways, visited, farthest)
+
     route = maze.route(gardener.square, statue)
+    spec ways = ways + [route]
     visited.extend(route[1..])
     farthest = max(farthest, route.size - 1)
   }
 
+  proof short_tours_are_wins(maze, gardener, ways, visited, farthest)
   2 * visited.size - farthest
 }

@@ -55,6 +55,21 @@ test "a gentle gardener cuts its own shortcut" {
   expect next_move(race, :gentle) == :cut(Edge { low: 5, high: 16 })
 }
 
+// The other gardener is on square 82, in the middle of a corridor that this cut leaves alone.
+fn is_win_left(take statues: List<Square>) -> Bool {
+  leaves_a_win(about_to_cut(Gardener { square: 82, statues }), Edge { low: 1, high: 12 })
+}
+
+test is_win_left {
+  [85]         => true
+  [86]         => false
+  [81, 83]     => true
+  [81, 84]     => false
+  [83, 84, 85] => true
+  [83, 86]     => false
+  [71]         => false
+}
+
 // The rival has taken its steps. The player has up to three statues within four steps, and
 // sometimes one that's far away.
 fn near_the_end(seed: u64) -> Game {
