@@ -54,6 +54,15 @@ pub fn next_move(race: Game, temper: Temper) -> Move {
     hedge == cheapest or (temper == :cunning and throws_race_away(race, cheapest))
   }
 
+  // Of the safe cuts, none is cheaper than the one that it makes.
+  claim if result is :cut(hedge) {
+    every other in race.maze.hedges() {
+      if is_safe(race, other) {
+        cost_of_cut(race, hedge, temper) <= cost_of_cut(race, other, temper)
+      }
+    }
+  }
+
   if race.steps_left > 0 {
     return :step(preview.way_to_statue(race.maze, race.gardener(race.turn))[1])
   }
