@@ -73,17 +73,9 @@ pub fn next_move(race: Game, temper: Temper) -> Move {
 
   chosen = best else panic("a maze always has hedges")
   prove every other: Edge {
-    if is_safe(race, other) { race.maze.hedges().has(other) }
-  }
-
-  prove if temper == :cunning {
-    every other in race.maze.hedges() {
-      leaves_a_win(race, other) or not leaves_a_win(race, chosen)
-    }
-  }
-
-  prove if temper == :cunning {
-    every other in race.maze.hedges() { not is_safe(race, other) or is_safe(race, chosen) }
+    if temper == :cunning and is_safe(race, other) { is_safe(race, chosen) }
+  } by {
+    prove race.maze.hedges().has(other)
   }
 
   :cut(chosen)

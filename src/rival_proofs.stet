@@ -68,6 +68,7 @@ proof fn short_tour_wins(
     return
   }
 
+  // A statue off the longest way adds two steps, so that way has only one.
   aside = gardener.statues[position]
   prove every i in 0..ways.size {
     if gardener.statues[i] != start { visited.has(gardener.statues[i]) }
@@ -101,43 +102,23 @@ proof fn win_is_short_tour(
   require is_summary(ways, visited, farthest) and is_winning_walk(maze, gardener, walk)
   claim 2 * visited.size - farthest <= 3
 
+  // A walk that goes there, back and on only reaches two squares, each one step away.
   start = gardener.square
   if walk.size == 4 and walk[2] == start {
     prove maze.is_route([start, walk[1]], start, walk[1])
     prove maze.is_route([start, walk[3]], start, walk[3])
-    prove every i in 0..ways.size {
-      ways[i].is_prefix_of([start, walk[1]]) or ways[i].is_prefix_of([start, walk[3]])
-    } by {
-      route_is_prefix(maze, ways[i], gardener.statues[i], [
-        start,
-        if gardener.statues[i] == walk[1] { walk[1] } else { walk[3] },
-      ])
-    }
-
     pigeonhole(visited.keys(), square => square, [walk[1], walk[3]])
-    if visited.keys().first() is some(square) {
-      prove visited.has(square)
-      prove farthest >= 1
-    }
-
     return
   }
 
-  // Only the last step can turn back, and that one collects nothing new.
-  turns_back = walk.size > 2 and walk[walk.size - 1] == walk[walk.size - 3]
-  along = if turns_back or (walk.size == 4 and walk[3] == start) {
-    walk[..walk.size - 1]
-  } else {
-    walk
-  }
-
-  prove maze.is_route(along, start, along[along.size - 1])
+  // Any other walk is a route, once a last step that reaches nothing new is left off.
+  last = walk.size - 1
+  along = if walk[..last].has(walk[last]) { walk[..last] } else { walk }
   prove every statue in gardener.statues { along.has(statue) }
   prove every i in 0..ways.size { ways[i].is_prefix_of(along) } by {
     route_is_prefix(maze, ways[i], gardener.statues[i], along)
   }
 
-  prove farthest < along.size
   pigeonhole(visited.keys(), square => square, along[1..=farthest])
 }
 
