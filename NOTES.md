@@ -20,7 +20,8 @@ None.
 ## Other rules
 - Any inner hedge can be cut, wherever the gardener stands.
 - A distance is to that gardener's own nearest statue.
-- The cut can't be skipped. You may walk fewer than three steps, or none, but only a cut ends a turn.
+- The cut can't be skipped. You may walk fewer than three steps, or none, but only a cut ends a
+  turn.
 - In a single race you go first, with a full turn.
 - You start at the top left. The last statue wins at once, with no cut and no reply.
 - No two passages are the same age. A new garden's ages are shuffled, with each passage next in age
@@ -29,8 +30,8 @@ None.
 - Bumping into a hedge doesn't use up a step.
 - Taking back a step puts back any statue that it collected. The winning step can't be taken back.
   If you stopped walking early, that choice is taken back first.
-- On any terminal with color, the two gardeners' colors differ, and an older passage is never lighter
-  than a younger one. In full color, each age has a shade of its own.
+- On any terminal with color, the two gardeners' colors differ, and an older passage is never
+  lighter than a younger one. In full color, each age has a shade of its own.
 - The oldest ground is lighter just behind a statue or a dot, so that they stand out.
 - A changed distance is green if it's good for you and red if it's bad, whoever makes the cut.
 - `n` goes on to the garden with the next number, against the same rival. After the last comes 0.

@@ -3,18 +3,20 @@
 A race through a hedge maze, in your terminal. Collect your five statues before the program's
 gardener collects theirs. On a turn you walk up to three steps, and then cut any one hedge. That
 makes a loop, and the oldest passage on the loop grows shut, perhaps sending your rival the long way
-around. Every cut is previewed before you make it.
+around. Every cut is previewed before you make it. You go first, with a full turn, which is an
+advantage: when two gardeners play alike, the first wins about 6 races in 10.
 
     stet build
     tmp/main
     tmp/main --garden 7 --rival gentle
 
 A garden's number always gives the same maze. A `gentle` rival thinks only of its own way, though
-its cuts sometimes lengthen yours. The usual `cunning` one also tries to slow you down.
+its cuts sometimes lengthen yours. The usual `cunning` one also tries to slow you down. If a cut can
+stop you from winning on your next turn, it makes such a cut, even if that lengthens its own way.
 
-The window needs 80 columns and 22 rows. The ages of passages show best with 256 colors or more. With
-16, every statue, gardener, dot and weed has a contrast of at least 3 to 1 with its background. That's
-the WCAG ratio in xterm's usual palette, so a terminal with another palette may give less.
+The window needs 80 columns and 22 rows. The ages of passages show best with 256 colors or more.
+With 16, every statue, gardener, dot and weed has a contrast of at least 3 to 1 with its background.
+That's the WCAG ratio in xterm's usual palette, so a terminal with another palette may give less.
 
 This is the last example after Space three times and Tab, without its colors:
 
@@ -75,6 +77,11 @@ Arrows aim · Tab next that matters · Enter cut · u undo · ? rules · q quit
 - Every new garden is level: the rival's start, statues and routes are yours after half a turn, and
   each passage is next in age to its opposite. You each have five statues, and no two things start
   on one square. You go first, so this doesn't say that you're equally likely to win.
+- The cunning rival never leaves you a win on your next turn that one of its cuts could have
+  stopped. That covers every walk of three steps or fewer, including one that turns back.
+- The rival proposes the cut that scores best by distances, unless it's cunning and that cut would
+  leave you a win that another stops. Then no other cut that stops the win scores better than its
+  choice. The score itself, and ties among those cuts, are only tested.
 - The rival only proposes moves that are allowed. Planting a garden always comes to an end. It,
   your actions and the rival's never panic.
 
@@ -93,7 +100,7 @@ don't cover running out of memory.
 - Where the arrows take the cursor, and the order in which Tab goes through the cuts.
 - That Space's step is toward your nearest statue.
 - That a garden's number gives the same garden in every version, and that statues are spread out.
-- The rival's choices and pace, and that its races come to an end.
+- Where the rival walks, how it scores a cut, its pace, and that its races come to an end.
 - The command line, and putting the terminal back.
 
 ## The files in src/
@@ -105,7 +112,7 @@ don't cover running out of memory.
 | planting.stet, planting_proofs.stet | Random gardens, and why they're level |
 | game.stet | Turns, statues and the winner |
 | preview.stet | Distances, and what a cut would do to them |
-| rival.stet | The program's gardener |
+| rival.stet, rival_proofs.stet | The program's gardener, and why it sees every win coming |
 | aim.stet, app.stet | The cursor, and the state of the interface |
 | board.stet, sidebar.stet, view.stet | The screen and its keys |
 | main.stet | The command line and the terminal |
