@@ -100,7 +100,8 @@ don't cover running out of memory.
 - Where the arrows take the cursor, and the order in which Tab goes through the cuts.
 - That Space's step is toward your nearest statue.
 - That a garden's number gives the same garden in every version, and that statues are spread out.
-- Where the rival walks, how it scores a cut, its pace, and that its races come to an end.
+- Where the rival walks, how it scores a cut, its pace, and that its races come to an end. Also that
+  the cut that it previews is the one proposed for the temper that you chose.
 - The command line, and putting the terminal back.
 
 ## The files in src/
