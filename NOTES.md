@@ -16,6 +16,14 @@ None.
 8. On 16 colors, no statue, gardener, dot or weed has a contrast under 3 to 1.
 9. The cunning rival never leaves me a win on my next turn that one of its cuts could have stopped.
 10. Wherever the cut that the rival would choose by distances alone is safe, it makes that cut.
+11. Stopping and resuming changes nothing: the same moves give the same races and score as in one
+    sitting. It never undoes a saved cut, or gains anyone a step.
+12. In a match, every race that's begun is played to its end before another begins, and counts once,
+    for its winner. We go first by turns.
+13. Every rule of a race still holds when the rival goes first, and in whatever a file resumes.
+14. With `--save`, each step, step taken back, cut and new race is in the file before the screen
+    shows it, or else the screen says that play isn't being saved. The file is always a whole save.
+15. A refusal leaves the file as it was. Without `--save`, no file is read or written.
 
 ## Other rules
 - Any inner hedge can be cut, wherever the gardener stands.
@@ -40,4 +48,13 @@ None.
   own way, or among all cuts if none is safe. The gentle rival always chooses among all cuts.
 - The rival previews its cut for a moment before it makes it. Of cuts that suit it equally, it takes
   the first in reading order, so those tend to be along the top of the garden.
-- The race waits while the rules are open or the window is too small. It isn't saved when you quit.
+- The race waits while the rules are open or the window is too small.
+- A finished race keeps its number on the screen until `n`. A match's final score gives your wins
+  first, whoever won. A window that's too small shows neither the race nor the match.
+- A file that began in a random garden also resumes with that garden's number as `--garden`.
+- A save is refused unless legal moves lead to its position from the start of its garden, and its
+  score fits the number of gardens played. The rival's past moves have to be legal, but needn't be
+  the ones that it would choose.
+- Only a step, a step taken back, a cut or a new race writes to a file that exists. Resuming, aiming
+  and quitting don't, even after a write has failed. So a file that can be read but not written
+  resumes, and the warning comes with the first change.
