@@ -2,8 +2,9 @@
 must not panic
 
 import ./aim { Aim, matters }
-import ./game { Game }
+import ./game { Game, Side }
 import ./grid { Direction, Edge, Square }
+import ./matches { Match }
 import ./preview { Preview }
 import ./rival { Temper }
 
@@ -15,6 +16,8 @@ pub type Refusal = blocked | no_cut_matters
 pub type App {
   pub readonly seed: u64,
   pub readonly temper: Temper,
+  // The match that this race is part of, if any.
+  pub readonly contest: Match? = none,
   pub readonly race: Game,
   // The race before each step of the player's turn, for taking steps back.
   earlier: List<Game> = [],
@@ -64,15 +67,24 @@ pub type App {
       identical(@race, old @race) and @aim == old @aim
     }
   }
-  claim every method except [start_next_race] { @seed == old @seed }
-  claim every method { @temper == old @temper }
+  claim every method except [start_next_race] { @seed == old @seed and @contest == old @contest }
+  claim every method {
+    @temper == old @temper and @contest?.goal == (old @contest)?.goal
+  }
 
-pub fn App.new(seed: u64, temper: Temper) -> App {
+pub fn App.new(seed: u64, temper: Temper, contest: Match? = none) -> App {
   claim terminates
   claim never panics
-  claim result.seed == seed and result.temper == temper and identical(result.race, Game.new(seed))
+  claim result.seed == seed and result.temper == temper and result.contest == contest
+  claim identical(result.race, Game.new(seed, goes_first(contest)))
 
-  App { seed, temper, race: Game.new(seed) }
+  App { seed, temper, contest, race: Game.new(seed, goes_first(contest)) }
+}
+
+fn goes_first(contest: Match?) -> Side {
+  claim (result == :rival) == (contest is some(current) and current.race_number() % 2 == 0)
+
+  contest?.goes_first() else :you
 }
 
 pub fn App.phase(self) -> Phase {
@@ -254,8 +266,9 @@ pub fn App.start_next_race(edit self) {
   // A race that's still on can't be lost this way.
   claim if (old self).phase() != :over { identical(self, old self) }
   claim if (old self).phase() == :over {
-    @seed == old @seed +% 1 and identical(@race, Game.new(@seed))
+    @seed == old @seed +% 1 and identical(@race, Game.new(@seed, goes_first(@contest)))
   }
 
-  if @phase() == :over { self = App.new(@seed +% 1, @temper) }
+  if @phase() != :over { return }
+  self = App.new(@seed +% 1, @temper, @contest?.after(@race))
 }

@@ -98,13 +98,27 @@ test "a new race starts only once this one is won" {
   expect app.seed == 8 and app.phase() == :walking
 }
 
+test "the rival opens a match's second race with a full turn, in the usual garden" (seed: u64) {
+  var app = App.new(seed, :cunning, Match { goal: 2, your_wins: 1, rival_wins: 0 })
+  usual = Game.new(seed)
+  expect app.race.maze.passages == usual.maze.passages
+  expect app.race.you == usual.you and app.race.rival == usual.rival
+  for steps_left in [3, 2, 1, 0, 0] {
+    expect app.phase() == :watching and app.race.steps_left == steps_left
+    app.advance_rival()
+  }
+
+  expect app.phase() == :walking and app.race.steps_left == 3 and app.race.you == usual.you
+}
+
 type Action = go(Direction) | follow_way | next_that_matters | confirm | take_back | rival_beat
 
 test "whatever the player does, the maze changes only as it was previewed" (
   seed: u64,
+  contest: Match?,
   actions: [Action; 80],
 ) {
-  var app = App.new(seed, :cunning)
+  var app = App.new(seed, :cunning, contest)
   for action in actions {
     before = app.race
     shown = app.preview()

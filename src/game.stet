@@ -20,7 +20,7 @@ pub type Game {
   pub readonly maze: Maze,
   pub readonly you: Gardener,
   pub readonly rival: Gardener,
-  pub readonly turn: Side = :you,
+  pub readonly turn: Side,
   pub readonly steps_left: Size = steps_per_turn,
 }
   claim @steps_left <= 3
@@ -58,8 +58,8 @@ pub spec fn Game.is_cut_from(self, before: Game) -> Bool {
 }
 
 // You start at the top left, and your rival at the bottom right.
-pub fn Game.new(seed: u64) -> Game {
-  claim result.turn == :you and result.steps_left == 3
+pub fn Game.new(seed: u64, first: Side = :you) -> Game {
+  claim result.turn == first and result.steps_left == 3
 
   // Your rival's half of the garden is yours, turned around.
   claim result.you.square == 0 and result.rival.square == opposite(0)
@@ -95,13 +95,19 @@ pub fn Game.new(seed: u64) -> Game {
     maze,
     Gardener { square: 0, statues },
     Gardener { square: opposite(0), statues: statues.map(statue => opposite(statue)) },
+    first,
   )
 }
 
-pub fn Game.on(take maze: Maze, take you: Gardener, take rival: Gardener) -> Game {
+pub fn Game.on(
+  take maze: Maze,
+  take you: Gardener,
+  take rival: Gardener,
+  turn: Side = :you,
+) -> Game {
   require not you.statues.has(you.square) and not rival.statues.has(rival.square)
 
-  Game { maze, you, rival }
+  Game { maze, you, rival, turn }
 }
 
 pub fn Game.gardener(self, side: Side) -> read Gardener {
