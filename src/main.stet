@@ -1,4 +1,4 @@
-// hedge [--garden NUMBER] [--rival gentle|cunning]
+// hedge [--garden NUMBER] [--rival gentle|cunning] [--match N]
 //
 // Plays The Hedge Grows Back on the terminal until the user quits.
 import cli
@@ -7,6 +7,7 @@ import screen_io { ScreenIo }
 import terminal
 import extra/term_ui as ui
 import ./app { App }
+import ./matches { Goal, Match }
 import ./rival { Temper }
 import ./view
 
@@ -14,9 +15,12 @@ import ./view
 data Options {
   garden: u64?,              // play this garden, and not a random one
   rival: Temper = :cunning,  // a gentle rival doesn't try to slow you down
+  goal: Goal?,               // play until someone has won N races, going first by turns
 }
 
-Options is cli.Cli { garden as "--garden NUMBER", rival as "--rival" }
+Options is cli.Cli {
+  garden as "--garden NUMBER", rival as "--rival", goal as "--match N"
+}
 
 // A random garden's number is short enough to note down.
 const random_gardens = 1_000_000
@@ -39,7 +43,8 @@ fn run_on_screen(edit state: App) -> ui.Ending {
 
 fn main() -> u8 {
   options = cli.read<Options>("hedge") catch e { return cli.report(e) }
-  var state = App.new(options.garden else u64(Random.below(random_gardens)), options.rival)
+  garden = options.garden else u64(Random.below(random_gardens))
+  var state = App.new(garden, options.rival, options.goal.map(goal => Match.new(goal)))
   ending = run_on_screen(edit state) catch e {
     return io.report(1, "hedge: can't use the terminal: {e}")
   }

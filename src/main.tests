@@ -56,3 +56,17 @@ test "a garden or a rival that doesn't exist is refused" {
   ]
   expect main() == 2 and Stdout.out.is_empty()
 }
+
+test "the command line chooses a match" {
+  run_as_written()
+  goal = each(2, 9)
+  Env.arguments = ["--match", "{goal}", "--garden", "7", "--rival", "gentle"]
+  Stdin.after(1s, "q")
+  expect main() == 0 and Stdout.out.contains("garden 7, gentle rival")
+  expect Stdout.out.contains("First to {goal} wins: You 0, Rival 0")
+}
+
+test "a match is to 2 wins at least, and 9 at most" {
+  Env.arguments = [each("--match=1", "--match=10", "--match=-2", "--match=x", "--match")]
+  expect main() == 2 and Stdout.out.is_empty() and Log.lines[0].contains("--match")
+}

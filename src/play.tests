@@ -3,6 +3,7 @@ import extra/tui { Color, Run }
 import ./board
 import ./game { Game, Side }
 import ./grid { Edge }
+import ./matches { Match }
 import ./model
 import ./palettes
 import ./screens { Picture, Screen, figures }
@@ -150,8 +151,12 @@ fn check_and_press(edit screen: Screen, key: Str) {
 // Space is here three times, since it takes five of them to get through the rival's turn.
 const keys: List<Text> = ["w", "a", "s", "d", "\t", "u", "\r", "\r", " ", " ", " "]
 
-test "whatever keys are pressed, the screen tells the truth" (seed: u64, choices: [u8; 30]) {
-  var screen = Screen.new(seed)
+test "whatever keys are pressed, the screen tells the truth" (
+  seed: u64,
+  contest: Match?,
+  choices: [u8; 30],
+) {
+  var screen = Screen.new(seed, :cunning, contest)
   for choice in choices { check_and_press(edit screen, keys[choice % keys.size]) }
 }
 

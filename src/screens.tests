@@ -4,14 +4,15 @@ import extra/term_ui as ui
 import extra/tui { Color, Frame, Run }
 import ./app { App }
 import ./grid { Edge, Square }
+import ./matches { Match }
 import ./model
 import ./rival { Temper }
 import ./view
 
 pub data Screen { state: App, session: ui.Session }
 
-pub fn Screen.new(seed: u64, temper: Temper = :cunning) -> Screen {
-  Screen { state: App.new(seed, temper), session: ui.Session.new((80, 24)) }
+pub fn Screen.new(seed: u64, temper: Temper = :cunning, contest: Match? = none) -> Screen {
+  Screen { state: App.new(seed, temper, contest), session: ui.Session.new((80, 24)) }
 }
 
 fn Screen.frame(edit self) -> Frame {
@@ -30,6 +31,15 @@ pub fn Screen.wait(edit self, time: Duration) -> Text {
   @session.advance(time)
   @text()
 }
+
+// The keys for some of the player's turns, and for hurrying the rival between them. Each turn is
+// three steps along the dots, that many Tabs and a cut.
+pub fn turns(tabs: [Size]) -> Text {
+  tabs.map(count => "   " + "\t".repeat(count) + "\r").join(rivals_turn)
+}
+
+// Its three steps, its preview and its cut.
+pub const rivals_turn = "     "
 
 // The words after a gardener's name in the sidebar. Row 0 is the score, and row 1 the distances.
 pub fn figures(text: Str, name: Str, row: Size) -> Text {
@@ -88,6 +98,11 @@ pub fn Picture.marks(self) -> List<Run> {
 }
 
 pub fn Picture.status(self) -> Str { @text.lines()[20].trim() }
+
+// What a match has at the top of the sidebar, as one line.
+pub fn standing(text: Str) -> Text {
+  text.lines()[1..3].map(line => line.split_text("██").last()?.trim() else "").join(" / ")
+}
 
 // The color of the distance that a preview gives to the gardener with this name.
 pub fn Picture.news_color(self, name: Str) -> Color? {

@@ -1,8 +1,10 @@
-// Beside the garden: the score, both gardeners' distances, and what the marks mean.
+// Beside the garden: the match, the statues, both gardeners' distances, and what the marks mean.
 import extra/term_ui as ui
 import extra/tui { Run, Style }
+import ./app { App }
 import ./board
 import ./game { Game, Side }
+import ./matches { Match }
 import ./planting { statue_count }
 import ./preview { Preview }
 
@@ -16,12 +18,34 @@ table title(side: Side) -> Str {
   :rival => "Rival"
 }
 
-pub fn show(race: Game, shown: Preview?) {
-  ui.column(width: :fixed(columns), gap: 1, () => {
-    ui.column(() => score(race))
-    ui.column(() => distances(race, shown))
-    ui.column(() => legend())
+table going_first(side: Side) -> Str {
+  :you   => "you go first"
+  :rival => "your rival goes first"
+}
+
+pub fn show(state: App, shown: Preview?) {
+  ui.column(width: :fixed(columns), () => {
+    if state.contest is some(contest) { standing(state, contest) }
+    score(state.race)
+    ui.label("")
+    distances(state.race, shown)
+    ui.label("")
+    legend()
+
+    // A match leaves no row to spare.
+    if state.contest is none { ui.label("") }
+    ages()
   })
+}
+
+fn standing(state: App, contest: Match) {
+  yours = contest.wins(:you, state.race)
+  theirs = contest.wins(:rival, state.race)
+  ui.label("First to {contest.goal} wins: You {yours}, Rival {theirs}", style: heading)
+
+  has_been_cut = state.regrown is not none
+  opening = if has_been_cut { "" } else { ": {going_first(contest.goes_first())}" }
+  ui.label("Race {contest.race_number()}{opening}")
 }
 
 fn line(take runs: List<Run>) { ui.styled_text(runs, wraps: false) }
@@ -91,8 +115,9 @@ fn legend() {
   line([board.loop_mark, Run { text: " the loop that it makes" }])
   line([board.closing_mark, Run { text: " oldest on the loop: it closes" }])
   line([board.regrown_mark, Run { text: " the hedge that grew last" }])
+}
 
-  ui.label("")
+fn ages() {
   ui.label("Passages darken with age", style: heading)
   shades = List.filled_by(8, i => board.passage_mark(i * board.oldest_age / 7))
   line([Run { text: "young " }] + shades + [Run { text: " old" }])

@@ -3,7 +3,9 @@ import extra/term_ui as ui
 import extra/tui { Key, Style }
 import ./app { App, Phase, Refusal }
 import ./board
+import ./game { Game }
 import ./grid { Direction }
+import ./matches { Match }
 import ./sidebar
 
 // The rival moves slowly enough to follow, and lingers on the preview of its cut.
@@ -32,11 +34,12 @@ table keys_for(direction: Direction) -> [Key; 3] {
   :right => [:right, :char('d'), :char('l')]
 }
 
-table key_hints(phase: Phase) -> Str {
-  :walking  => "Arrows walk · Space follow dots · Enter stop here · u undo"
-  :aiming   => "Arrows aim · Tab next that matters · Enter cut · u undo"
-  :watching => "Space hurry"
-  :over     => "n next garden"
+table key_hints(phase: Phase, is_match_won: Bool) -> Str {
+  :walking  | _     => "Arrows walk · Space follow dots · Enter stop here · u undo"
+  :aiming   | _     => "Arrows aim · Tab next that matters · Enter cut · u undo"
+  :watching | _     => "Space hurry"
+  :over     | false => "n next garden"
+  :over     | true  => "n next garden, and a new match"
 }
 
 table explanation(refusal: Refusal) -> Str {
@@ -72,17 +75,24 @@ fn show_race(edit state: App) {
       board.draw(edit frame, state.race, shown, state.regrown)
     })
 
-    sidebar.show(state.race, shown)
+    sidebar.show(state, shown)
   })
 
   ui.label(status(state), style: Style { bold: true })
-  ui.label("{key_hints(state.phase())} · ? rules · q quit", style: Style { dim: true })
+  is_match_won = state.contest?.winner(state.race) is not none
+  ui.label("{key_hints(state.phase(), is_match_won)} · ? rules · q quit", style: Style {
+    dim: true,
+  })
+
   if state.is_reading_rules { show_rules(edit state) }
 }
 
 fn show_rules(edit state: App) {
-  ui.dialog("rules", "How to play", width: :fixed(66), gap: 1, () => {
+  // A match has more rules, and they have to fit the smallest window too.
+  width = if state.contest is none { 66 } else { min_columns }
+  ui.dialog("rules", "How to play", width: :fixed(width), gap: 1, () => {
     for paragraph in rules { ui.text(paragraph) }
+    if state.contest is some(contest) { ui.text(match_rules(contest, state.race)) }
     if ui.is_pressed(:escape, help: "back to the race")
         or ui.is_pressed(:enter)
         or ui.is_pressed(:char('?')) {
@@ -92,6 +102,13 @@ fn show_rules(edit state: App) {
     if ui.is_pressed(:char('q'), help: "quit") { ui.quit() }
     ui.key_help()
   })
+}
+
+// These give the score too, since the rules cover the sidebar.
+fn match_rules(contest: Match, race: Game) -> Text {
+  "The first to win {contest.goal} races wins the match. You go first in races 1, 3, 5 and so on, "
+    + "and your rival in the others. When a race is over, n starts the next. This is race "
+    + "{contest.race_number()}: You {contest.wins(:you, race)}, Rival {contest.wins(:rival, race)}."
 }
 
 fn handle_keys(edit state: App) {
@@ -136,7 +153,16 @@ fn status(state: App) -> Text {
     :aiming => "Choose a hedge to cut."
     :watching if state.preview() is none => "Your rival is walking."
     :watching => "Your rival raises the shears."
-    :over if state.race.winner() == :you => "You win! That was your last statue."
-    :over => "Your rival has collected every statue, and wins."
+    :over if state.race.winner() == :you =>
+      "You win! That was your last statue.{match_result(state)}"
+    :over => "Your rival has collected every statue, and wins.{match_result(state)}"
   }
+}
+
+// The sentence that follows a race's result, if that race has won a match.
+fn match_result(state: App) -> Text {
+  contest = state.contest else return ""
+  winner = contest.winner(state.race) else return ""
+  who = if winner == :you { "You" } else { "Your rival" }
+  " {who} won the match {contest.wins(:you, state.race)}–{contest.wins(:rival, state.race)}."
 }

@@ -3,7 +3,7 @@ import ./grid { Edge }
 import ./model
 import ./palettes
 import ./rival { Temper }
-import ./screens { Screen, figures, square_at }
+import ./screens { Screen, figures, rivals_turn, square_at, standing, turns }
 
 const right = "\x1b[C"
 
@@ -122,7 +122,7 @@ test "Space hurries the rival, and no other key makes its moves" {
 // the rival previews its reply to the last.
 fn close_finish(seed: u64, temper: Temper, tabs: [Size]) -> Screen {
   var screen = Screen.new(seed, temper)
-  _ = screen.press(tabs.map(count => "   " + "\t".repeat(count) + "\r    ").join(" "))
+  _ = screen.press(turns(tabs) + "    ")
   screen
 }
 
@@ -181,6 +181,72 @@ test "n starts the next garden afresh, against the same rival" {
   while screen.state.phase() != :over { _ = screen.press("\r\r     ") }
   expect screen.press("n") == fresh.text()
   expect screen.text().contains("garden {next}, {temper.name} rival")
+}
+
+test "a match to 2 from garden 7 is won in three races, and then a new one begins" {
+  var screen = Screen.new(7, :cunning, Match.new(2))
+  expect standing(screen.text()) == "First to 2 wins: You 0, Rival 0 / Race 1: you go first"
+  _ = screen.press(turns([1, 0, 1, 3, 1, 0, 3, 2, 1, 3, 7, 1, 1]) + rivals_turn)
+  expect standing(screen.press("  ")) == "First to 2 wins: You 0, Rival 0 / Race 1"
+  expect standing(screen.press(" ")) == "First to 2 wins: You 1, Rival 0 / Race 1"
+  expect screen.picture().status() == "You win! That was your last statue."
+
+  expect screen.press("n").contains("garden 8, cunning rival")
+  for column in [10, 9, 8] {
+    _ = screen.wait(250ms)
+    expect screen.picture().squares_marked("&") == [square_at(column, 7)]
+    expect screen.picture().squares_marked("@") == [square_at(0, 0)]
+  }
+
+  previewing = screen.wait(250ms)
+  expect standing(previewing) == "First to 2 wins: You 1, Rival 0 / Race 2: your rival goes first"
+  screen.expect_reply(edge_at((7, 2), (7, 3)), "14 → 14 the same", "11 → 11 the same")
+  expect screen.state.regrown == edge_at((7, 5), (8, 5))
+  replying = screen.text()
+  expect standing(replying) == "First to 2 wins: You 1, Rival 0 / Race 2"
+  expect replying.contains("3 steps left") and screen.press("un") == replying
+
+  _ = screen.press(turns([0; 8]))
+  expect standing(screen.text()) == "First to 2 wins: You 1, Rival 0 / Race 2"
+  expect standing(screen.wait(250ms)) == "First to 2 wins: You 1, Rival 1 / Race 2"
+  expect screen.state.race.rival.square == square_at(0, 1)
+
+  expect screen.press("n").contains("garden 9, cunning rival")
+  expect standing(screen.text()) == "First to 2 wins: You 1, Rival 1 / Race 3: you go first"
+  _ = screen.press(turns([4, 1, 1, 5, 3, 1, 3, 1, 3, 1, 1, 1, 0, 4, 1, 0]) + rivals_turn + "   ")
+  expect standing(screen.text()) == "First to 2 wins: You 2, Rival 1 / Race 3"
+  expect screen.picture().status() == "You win! That was your last statue. You won the match 2–1."
+  expect screen.text().lines()[21].starts_with("n next garden, and a new match")
+
+  var fresh = Screen.new(10, :cunning, Match.new(2))
+  expect screen.press("n") == fresh.text()
+  expect standing(screen.text()) == "First to 2 wins: You 0, Rival 0 / Race 1: you go first"
+}
+
+test "the longest match fits the smallest window, to its end" {
+  var screen = Screen.new(u64.max_value(), :cunning, Match { goal: 9, your_wins: 7, rival_wins: 8 })
+  screen.session.resize((80, 22))
+  expect standing(screen.text())
+    == "First to 9 wins: You 7, Rival 8 / Race 16: your rival goes first"
+  while screen.state.phase() != :over {
+    text = screen.press(if screen.state.phase() == :watching { " " } else { "\r" })
+    expect text.contains("garden 18446744073709551615, cunning rival") and text.contains("q quit")
+    expect text.contains("░░ old") and not text.contains("…")
+  }
+
+  expect screen.picture().status().ends_with("and wins. Your rival won the match 7–9.")
+}
+
+test "the rules explain a match, and give its score, only in a match" {
+  var single = Screen.new(1)
+  expect not single.press("?").contains("match")
+
+  var screen = Screen.new(1, :cunning, Match { goal: 9, your_wins: 7, rival_wins: 8 })
+  screen.session.resize((80, 22))
+  text = screen.press("?")
+  expect text.contains("The first to win 9 races wins the match. You go first in races 1, 3, 5")
+  expect text.contains("race 16: You 7, Rival 8.") and text.contains("Walk onto all five")
+  expect text.contains("garden 1, cunning rival") and text.contains("back to the race")
 }
 
 // Presses Tab, and reads the player's distance after that cut.
