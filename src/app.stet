@@ -2,7 +2,7 @@
 must not panic
 
 import ./aim { Aim, matters }
-import ./game { Game, Side }
+import ./game { Game, Move, Side }
 import ./grid { Direction, Edge, Square }
 import ./matches { Match }
 import ./preview { Preview }
@@ -13,12 +13,18 @@ pub type Phase = walking | aiming | watching | over
 // Why the player's last action did nothing.
 pub type Refusal = blocked | no_cut_matters
 
+// All that it takes to pick up play again. It has the latest race's moves and not its position, so
+// it can only describe a position that the rules allow.
+pub data Progress { garden: u64, temper: Temper, contest: Match?, moves: List<Move> }
+
 pub type App {
   pub readonly seed: u64,
   pub readonly temper: Temper,
   // The match that this race is part of, if any.
   pub readonly contest: Match? = none,
   pub readonly race: Game,
+  // Both gardeners' moves in this race, without the steps that were taken back.
+  moves: List<Move> = [],
   // The race before each step of the player's turn, for taking steps back.
   earlier: List<Game> = [],
   // The cut that either gardener is considering.
@@ -85,6 +91,35 @@ fn goes_first(contest: Match?) -> Side {
   claim (result == :rival) == (contest is some(current) and current.race_number() % 2 == 0)
 
   contest?.goes_first() else :you
+}
+
+pub fn App.progress(self) -> Progress {
+  Progress { garden: @seed, temper: @temper, contest: @contest, moves: @moves }
+}
+
+// Plays the moves again. Returns none if one of them isn't allowed.
+pub fn App.resume(progress: Progress) -> App? {
+  claim never panics
+
+  var race = Game.new(progress.garden, goes_first(progress.contest))
+  var earlier = List<Game>(), regrown: Edge? = none
+  for move in progress.moves {
+    match move {
+      :step(to) => {
+        if race.turn == :you { earlier.push(race) }
+        if not race.step(to) { return none }
+      }
+      :cut(hedge) => {
+        regrown = try race.cut(hedge)
+        earlier.clear()
+      }
+    }
+  }
+
+  has_to_cut = race.turn == :you and race.steps_left == 0 and race.winner() is none
+  aim: Aim? = if has_to_cut { first_aim(race) } else { none }
+  Progress { garden, temper, contest, moves } = progress
+  App { seed: garden, temper, contest, race, moves, earlier, aim, regrown }
 }
 
 pub fn App.phase(self) -> Phase {
@@ -158,6 +193,7 @@ fn App.walk(edit self, to: Square) {
     return
   }
 
+  @moves.push(:step(to))
   @earlier.push(before)
   if @race.steps_left == 0 and @race.winner() is none { @aim = first_aim(@race) }
 }
@@ -228,7 +264,10 @@ pub fn App.take_back(edit self) {
   if @phase() is :watching | :over { return }
   stopped_early = @aim is not none and @race.steps_left > 0
   @aim = none
-  if not stopped_early and @earlier.pop() is some(before) { @race = before }
+  if not stopped_early and @earlier.pop() is some(before) {
+    @race = before
+    _ = @moves.pop()
+  }
 }
 
 // A player who is aiming with steps left chose to stop, and takes that choice back first.
@@ -239,6 +278,7 @@ spec fn App.has_step_to_take_back(self) -> Bool {
 fn App.make_cut(edit self) {
   aim = @aim.take() else panic("a cut is previewed first")
   @regrown = @race.cut(aim.hedge) else panic("the cursor is on a hedge")
+  @moves.push(:cut(aim.hedge))
   @earlier.clear()
 }
 
@@ -255,7 +295,10 @@ pub fn App.advance_rival(edit self) {
   if @phase() != :watching { return }
   if @aim is not none { return @make_cut() }
   match rival.next_move(@race, @temper) {
-    :step(to) => if not @race.step(to) { panic("the rival follows a route") }
+    :step(to) => {
+      if not @race.step(to) { panic("the rival follows a route") }
+      @moves.push(:step(to))
+    }
     :cut(hedge) => @aim = Aim.at(hedge)
   }
 }

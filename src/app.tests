@@ -113,6 +113,17 @@ test "the rival opens a match's second race with a full turn, in the usual garde
 
 type Action = go(Direction) | follow_way | next_that_matters | confirm | take_back | rival_beat
 
+fn perform(edit app: App, action: Action) {
+  match action {
+    :go(direction) => app.go(direction)
+    :follow_way => app.follow_way()
+    :next_that_matters => app.aim_at_next_that_matters()
+    :confirm => app.confirm()
+    :take_back => app.take_back()
+    :rival_beat => app.advance_rival()
+  }
+}
+
 test "whatever the player does, the maze changes only as it was previewed" (
   seed: u64,
   contest: Match?,
@@ -122,14 +133,7 @@ test "whatever the player does, the maze changes only as it was previewed" (
   for action in actions {
     before = app.race
     shown = app.preview()
-    match action {
-      :go(direction) => app.go(direction)
-      :follow_way => app.follow_way()
-      :next_that_matters => app.aim_at_next_that_matters()
-      :confirm => app.confirm()
-      :take_back => app.take_back()
-      :rival_beat => app.advance_rival()
-    }
+    perform(edit app, action)
 
     if app.race.turn == before.turn {
       expect app.race.maze.passages == before.maze.passages
@@ -142,4 +146,54 @@ test "whatever the player does, the maze changes only as it was previewed" (
     idle = if action == :rival_beat { game.Side.you } else { game.Side.rival }
     expect app.race.gardener(idle) == before.gardener(idle)
   }
+}
+
+fn position(race: Game) -> (List<Edge>, Gardener, Gardener, Side, Size) {
+  (race.maze.passages, race.you, race.rival, race.turn, race.steps_left)
+}
+
+test "whatever has been done, resuming brings back all of it but the cursor" (
+  seed: u64,
+  temper: Temper,
+  contest: Match?,
+  actions: [Action; 80],
+) {
+  var app = App.new(seed, temper, contest)
+  for action in actions {
+    perform(edit app, action)
+    resumed = App.resume(app.progress()) else panic("its own moves were refused")
+    expect resumed.progress() == app.progress() and resumed.regrown == app.regrown
+    expect position(resumed.race) == position(app.race)
+    expect resumed.earlier.map(position) == app.earlier.map(position)
+    has_to_cut = app.phase() == :aiming and app.race.steps_left == 0
+    expect resumed.aim == if has_to_cut { first_aim(app.race) } else { none }
+  }
+}
+
+fn in_garden_7(take moves: List<Move>, contest: Match? = none) -> App? {
+  App.resume(Progress { garden: 7, temper: :cunning, contest, moves })
+}
+
+test "moves that the rules forbid aren't resumed" {
+  expect in_garden_7([:step(11), :step(22), :step(33)]) is not none
+  expect in_garden_7([:step(11), :step(22), :step(33), :step(22)]) is none  // a fourth step
+  expect in_garden_7([:step(22)]) is none                                   // a jump
+  expect in_garden_7([:step(11), :step(12)]) is none                        // through a hedge
+  expect in_garden_7([:cut(Edge { low: 0, high: 11 })]) is none             // a passage
+
+  second_race = Match { goal: 2, your_wins: 0, rival_wins: 1 }
+  expect in_garden_7([:step(11)], second_race) is none  // out of turn
+}
+
+test "a finished race resumes as finished, and no move can follow it" {
+  var app = App.new(7, :cunning)
+  while app.phase() != :over {
+    app.confirm()
+    app.advance_rival()
+  }
+
+  expect in_garden_7(app.moves)?.race.winner() == :rival
+  back = app.race.maze.route(app.race.rival.square, 98)[1]
+  expect in_garden_7(app.moves + [each(Move.step(back), Move.cut(app.race.maze.hedges()[0]))])
+    is none
 }

@@ -16,6 +16,8 @@ pub table Side | other: Side {
 // `statues` are the ones that are still to be collected.
 pub data Gardener { square: Square, statues: List<Square> }
 
+pub type Move = step(Square) | cut(Edge)
+
 pub type Game {
   pub readonly maze: Maze,
   pub readonly you: Gardener,

@@ -1,5 +1,5 @@
 // The program's gardener. It only proposes moves, and the Game decides whether they're allowed.
-import ./game { Game, Gardener }
+import ./game { Game, Gardener, Move }
 import ./grid { Edge, Square }
 import ./maze { Maze }
 import ./preview { Preview }
@@ -12,8 +12,6 @@ pub table Temper | spite: Int | stops_wins: Bool {
   gentle         | 0          | false
   cunning        | 1          | true
 }
-
-pub type Move = step(Square) | cut(Edge)
 
 // Whether `walk` leads from the gardener past all of their statues, in three steps or fewer. Unlike
 // a route, it may turn back.
