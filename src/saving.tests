@@ -1,0 +1,97 @@
+import system { FakeDisk }
+import ./matches { Match }
+
+with Fs, Disk, FileInfo, FileControl = FakeDisk.new()
+
+fn saved_progress() -> Progress {
+  (state, _) = SaveFile.resume("F") else panic("there's no file")
+  state.progress()
+}
+
+// A match's second race, after the rival's opening turn. Later versions have to read this too.
+const sample = `{"first_garden":7,"progress":{"garden":8,"temper":"cunning",`
+  + `"contest":{"goal":2,"your_wins":1,"rival_wins":0},`
+  + `"moves":[{"step":87},{"step":86},{"step":85},{"cut":{"low":29,"high":40}}]}}`
+
+test "a save from the first version that saved still resumes" {
+  Fs.write_file("F", sample)
+  (state, file) = SaveFile.resume("F") else panic("there's no file")
+  expect file.first_garden() == 7 and state.seed == 8 and state.temper == :cunning
+  expect state.contest == Match { goal: 2, your_wins: 1, rival_wins: 0 }
+  expect state.race.rival.square == 85 and state.phase() == :walking
+}
+
+test "a save that's cut short anywhere is refused" {
+  for size in 0..sample.size {
+    Fs.write_file("F", sample.bytes[..size])
+    expect SaveFile.resume("F") fails Damage.not_a_save
+  }
+}
+
+test "a save with a position or a score that the rules forbid is refused" {
+  (good, bad, damage): (Str, Str, Damage) = each(
+    (`"goal":2`, `"goal":10`, :not_a_save),
+    (`"your_wins":1`, `"your_wins":2`, :not_a_save),
+    (`"rival_wins":0`, `"rival_wins":-1`, :not_a_save),
+    (`"step":85`, `"step":99`, :not_a_save),
+    (`"high":40`, `"high":41`, :not_a_save),
+    (`"cunning"`, `"kind"`, :not_a_save),
+    (`"rival_wins":0`, `"rival_wins":1`, :impossible_score),
+    (`"first_garden":7`, `"first_garden":6`, :impossible_score),
+    (`"step":85`, `"step":50`, :forbidden_move),
+    (`{"step":85}`, `{"step":85},{"step":86}`, :forbidden_move),
+    (`"low":29,"high":40`, `"low":85,"high":86`, :forbidden_move),
+  )
+  Fs.write_file("F", sample.replace(good, bad))
+  expect SaveFile.resume("F") fails Damage(found) and found == damage
+}
+
+test "a score is possible after any run of races" (
+  first_garden: u64,
+  goal: matches.Goal,
+  wins: [Bool; 40],
+) {
+  var garden = first_garden, your_wins = 0, rival_wins = 0
+  for is_yours in wins {
+    contest = Match { goal, your_wins, rival_wins }
+    progress = Progress { garden, temper: :gentle, contest, moves: [] }
+    expect Save { first_garden, progress }.has_possible_score()
+    garden = garden +% 1
+    if is_yours { your_wins += 1 } else { rival_wins += 1 }
+    if max(your_wins, rival_wins) == goal { (your_wins, rival_wins) = (0, 0) }
+  }
+}
+
+test "aiming and bumping into the wall write nothing" {
+  var state = App.new(7, :cunning), file = SaveFile.create("F", state)
+  changes = Fs.changes_tried
+  state.go(:up)
+  state.confirm()
+  state.aim_at_next_that_matters()
+  file.keep(state)
+  expect Fs.changes_tried == changes
+}
+
+test "a write that fails at any point leaves a whole save, and the next change catches up" {
+  var state = App.new(7, :cunning), file = SaveFile.create("F", state)
+  before = state.progress()
+  state.follow_way()
+  Fs.failing_changes = [each(0..8)]
+  file.keep(state)
+  expect saved_progress() == state.progress() or (file.has_failed and saved_progress() == before)
+
+  Fs.failing_changes = []
+  state.follow_way()
+  file.keep(state)
+  expect saved_progress() == state.progress() and not file.has_failed
+}
+
+test "a power cut at any point in a write leaves a whole save" {
+  var state = App.new(7, :cunning), file = SaveFile.create("F", state)
+  before = state.progress()
+  state.follow_way()
+  Disk.power_loss_after = each(0..8)
+  file.keep(state)
+  Disk.restart(each(0..10))
+  expect saved_progress() == state.progress() or (file.has_failed and saved_progress() == before)
+}
