@@ -1,4 +1,4 @@
-// hedge [--garden NUMBER] [--rival gentle|cunning] [--match N]
+// hedge [--garden NUMBER] [--rival gentle|cunning] [--match N] [--save FILE]
 //
 // Plays The Hedge Grows Back on the terminal until the user quits.
 import cli
@@ -9,17 +9,19 @@ import extra/term_ui as ui
 import ./app { App }
 import ./matches { Goal, Match }
 import ./rival { Temper }
+import ./saving { Damage, SaveFile }
 import ./view
 
 // A race through a maze where every gap you cut makes another passage close.
 data Options {
-  garden: u64?,              // play this garden, and not a random one
-  rival: Temper = :cunning,  // a gentle rival doesn't try to slow you down
-  goal: Goal?,               // play until someone has won N races, going first by turns
+  garden: u64?,     // play this garden, and not a random one
+  rival: Temper?,   // the default, cunning, tries to slow you down
+  goal: Goal?,      // play until someone has won N races, going first by turns
+  save: cli.File?,  // keep every move in FILE, and resume from it if it exists
 }
 
 Options is cli.Cli {
-  garden as "--garden NUMBER", rival as "--rival", goal as "--match N"
+  garden as "--garden NUMBER", rival as "--rival", goal as "--match N", save as "--save FILE"
 }
 
 // A random garden's number is short enough to note down.
@@ -28,11 +30,40 @@ const random_gardens = 1_000_000
 // How long the program has to finish after a signal such as SIGTERM.
 const time_to_stop = 5s
 
+data Sitting { state: App, file: SaveFile? = none }
+
+// An option that isn't what a file began with.
+table DifferentOption | flag: LogLine {
+  garden              | "--garden"
+  rival               | "--rival"
+  goal                | "--match"
+}
+
+fn begin(options: Options) -> App {
+  garden = options.garden else u64(Random.below(random_gardens))
+  App.new(garden, options.rival else :cunning, options.goal.map(goal => Match.new(goal)))
+}
+
+fn begin_or_resume(options: Options, path: Path) -> Sitting {
+  (state, file) = SaveFile.resume(path) else {
+    fresh = begin(options)
+    return Sitting { state: fresh, file: SaveFile.create(path, fresh) }
+  }
+
+  if options.garden is some(garden) and garden != file.first_garden() {
+    fail DifferentOption.garden
+  }
+
+  if options.rival is some(temper) and temper != state.temper { fail DifferentOption.rival }
+  if options.goal is some(goal) and goal != state.contest?.goal { fail DifferentOption.goal }
+  Sitting { state, file }
+}
+
 // Takes over the terminal, runs the view until it ends, and then puts the terminal back.
-fn run_on_screen(edit state: App) -> ui.Ending {
+fn run_on_screen(edit sitting: Sitting) -> ui.Ending {
   (ending, received) = terminal.full_screen(time_to_stop, screen => with ScreenIo = screen.io() {
-    ui.run(edit state, (edit draft, edit provider) => with ui.View = edit provider {
-      view.show(edit draft)
+    ui.run(edit sitting, (edit draft, edit provider) => with ui.View = edit provider {
+      view.show(edit draft.state, edit draft.file)
     })
   })
 
@@ -41,11 +72,22 @@ fn run_on_screen(edit state: App) -> ui.Ending {
   ending
 }
 
-fn main() -> u8 {
+pub fn main() -> u8 {
   options = cli.read<Options>("hedge") catch e { return cli.report(e) }
-  garden = options.garden else u64(Random.below(random_gardens))
-  var state = App.new(garden, options.rival, options.goal.map(goal => Match.new(goal)))
-  ending = run_on_screen(edit state) catch e {
+  var sitting = if options.save is some(name) {
+    begin_or_resume(options, name.path()) catch e {
+      return match e {
+        DifferentOption(differing) =>
+          io.report(2, "hedge: {differing.flag} isn't what {name} began with")
+        Damage(damage) => io.report(1, "hedge: can't resume {name}: {damage.message}")
+        io.Error(failure) => io.report(1, "hedge: can't use {name}: {failure.reason}")
+      }
+    }
+  } else {
+    Sitting { state: begin(options) }
+  }
+
+  ending = run_on_screen(edit sitting) catch e {
     return io.report(1, "hedge: can't use the terminal: {e}")
   }
 

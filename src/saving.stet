@@ -9,6 +9,7 @@ data Save { first_garden: u64, progress: Progress }
 Save is Json { is_saved = true }
 
 pub table Damage   | message: LogLine {
+  not_a_file       | "it isn't a file"
   not_a_save       | "it isn't a save, or it's damaged"
   forbidden_move   | "it has a move that the rules forbid"
   impossible_score | "its score doesn't fit the gardens that were played"
@@ -33,7 +34,11 @@ pub fn SaveFile.create(path: Path, state: App) -> SaveFile {
 
 // Returns none if there's no such file.
 pub fn SaveFile.resume(path: Path) -> (App, SaveFile)? {
-  contents = io.read(path) catch io.Error { reason: :missing, .. } { return none }
+  found = try io.stat(path)
+
+  // Reading a pipe or a device might never end.
+  if found.kind != :file { fail Damage.not_a_file }
+  contents = io.read(path)
   save = json.decode_saved<Save>(contents) catch _ { fail Damage.not_a_save }
   if not save.has_possible_score() { fail Damage.impossible_score }
   state = App.resume(save.progress) else fail Damage.forbidden_move

@@ -28,6 +28,8 @@ test "a save that's cut short anywhere is refused" {
   }
 }
 
+test "a device isn't read" { expect SaveFile.resume("/dev/null") fails Damage.not_a_file }
+
 test "a save with a position or a score that the rules forbid is refused" {
   (good, bad, damage): (Str, Str, Damage) = each(
     (`"goal":2`, `"goal":10`, :not_a_save),

@@ -7,6 +7,7 @@ import ./grid { Edge, Square }
 import ./matches { Match }
 import ./model
 import ./rival { Temper }
+import ./saving { SaveFile }
 import ./view
 
 pub data Screen { state: App, session: ui.Session }
@@ -17,7 +18,10 @@ pub fn Screen.new(seed: u64, temper: Temper = :cunning, contest: Match? = none) 
 
 fn Screen.frame(edit self) -> Frame {
   edit state = @state
-  @session.render((edit provider) => with ui.View = edit provider { view.show(edit state) })
+  var file: SaveFile? = none
+  @session.render((edit provider) => with ui.View = edit provider {
+    view.show(edit state, edit file)
+  })
 }
 
 pub fn Screen.text(edit self) -> Text { @frame().text() }
@@ -49,11 +53,16 @@ pub fn figures(text: Str, name: Str, row: Size) -> Text {
 
 pub fn square_at(column: Int, row: Int) -> Square { 11 * row + column }
 
+pub fn edge_at(a: (Int, Int), b: (Int, Int)) -> Edge {
+  Edge { low: square_at(a.0, a.1), high: square_at(b.0, b.1) }
+}
+
 // The whole screen at one moment. `cells` has a run for each character, by row and then by column.
 pub type Picture { pub text: Text, cells: List<List<Run>> }
 
-pub fn Screen.picture(edit self) -> Picture {
-  frame = @frame()
+pub fn Screen.picture(edit self) -> Picture { Picture.of(@frame()) }
+
+pub fn Picture.of(frame: Frame) -> Picture {
   cells = frame.runs().map(row => row.flat_map(run => {
     run.text.char_list().map(character => Run { text: "{character}", style: run.style })
   }))

@@ -6,6 +6,7 @@ import ./board
 import ./game { Game }
 import ./grid { Direction }
 import ./matches { Match }
+import ./saving { SaveFile }
 import ./sidebar
 
 // The rival moves slowly enough to follow, and lingers on the preview of its cut.
@@ -47,9 +48,9 @@ table explanation(refusal: Refusal) -> Str {
   :no_cut_matters => "No cut changes either distance this turn, but you still have to make one."
 }
 
-pub fn show(edit state: App) {
+pub fn show(edit state: App, edit file: SaveFile?) {
   ui.with_size((columns, rows) => {
-    if columns >= min_columns and rows >= min_rows { return show_race(edit state) }
+    if columns >= min_columns and rows >= min_rows { return show_race(edit state, edit file) }
 
     // Part of a preview would mislead, so the race waits until all of it fits.
     ui.text(
@@ -60,9 +61,12 @@ pub fn show(edit state: App) {
   if ui.is_pressed(:char('q')) { ui.quit() }
 }
 
-fn show_race(edit state: App) {
+fn show_race(edit state: App, edit file: SaveFile?) {
   handle_keys(edit state)
   pace_rival(edit state)
+
+  // This comes after all that changes play, and before all that draws it.
+  if edit file is some(kept) { kept.keep(state) }
 
   ui.row(gap: 2, () => {
     ui.label("The Hedge Grows Back", style: Style { color: :green, bold: true })

@@ -3,7 +3,7 @@ import ./grid { Edge }
 import ./model
 import ./palettes
 import ./rival { Temper }
-import ./screens { Screen, figures, rivals_turn, square_at, standing, turns }
+import ./screens { Screen, edge_at, figures, rivals_turn, square_at, standing, turns }
 
 const right = "\x1b[C"
 
@@ -124,10 +124,6 @@ fn close_finish(seed: u64, temper: Temper, tabs: [Size]) -> Screen {
   var screen = Screen.new(seed, temper)
   _ = screen.press(turns(tabs) + "    ")
   screen
-}
-
-fn edge_at(a: (Int, Int), b: (Int, Int)) -> Edge {
-  Edge { low: square_at(a.0, a.1), high: square_at(b.0, b.1) }
 }
 
 // Checks the rival's preview, and that it then makes that cut.

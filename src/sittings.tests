@@ -1,0 +1,191 @@
+// Stops and resumes the whole program, on a simulated machine with a terminal and a disk.
+import extra/tui { Pane }
+import server/scenarios { HostProcess, read_file, write_file }
+import ./main as program
+import ./screens { Picture, edge_at, figures, rivals_turn, square_at, standing, turns }
+
+// The screen waits for each save, and the simulated disk takes a moment to sync.
+const save_time = 30ms
+
+// `pane` is a terminal emulator, which has been given the first `shown` bytes of the output.
+pub type Window { pub process: HostProcess, pane: Pane, shown: Size = 0 }
+
+pub fn Window.open(arguments: Str) -> Window {
+  process = scenarios.start_command(arguments, has_terminal: true)
+  process.resize(80, 22)
+  var window = Window { process, pane: Pane.new(80, 22, 0) }
+  expect window.wait(save_time).text.contains("The Hedge Grows Back")
+  window
+}
+
+pub fn Window.picture(edit self) -> Picture {
+  output = @process.terminal_output()
+  _ = @pane.push(output.bytes[@shown..])
+  @shown = output.size
+  Picture.of(@pane.frame(0))
+}
+
+pub fn Window.wait(edit self, time: Duration) -> Picture {
+  scenarios.wait(time)
+  @picture()
+}
+
+pub fn Window.press(edit self, keys: Str) -> Picture {
+  for key in keys.chars {
+    @process.type_text("{key}")
+    scenarios.wait(save_time)
+  }
+
+  @picture()
+}
+
+pub fn Window.quit(self) {
+  @process.type_text("q")
+  expect @process.wait_for_exit(1s) == 0
+}
+
+test "a turn's steps can be taken back after resuming, and aiming isn't kept" with scenarios {
+  run_as_written()
+  scenarios.run(program.main, autostart: false, () => {
+    var window = Window.open("--garden 7 --save F")
+    expect read_file("F") is not none
+    expect window.press("   \t").edges_marked("<>") == [edge_at((0, 3), (0, 4))]
+    window.quit()
+
+    window = Window.open("--save F")
+    resumed = window.picture()
+    expect resumed.squares_marked("@") == [square_at(0, 3)]
+    expect figures(resumed.text, "@@ You", 0).starts_with("1 of 5")
+    expect resumed.edges_marked("<>") == [edge_at((0, 3), (1, 3))]
+    expect not resumed.text.contains("First to") and not resumed.text.contains("Race")
+
+    back = window.press("u")
+    expect back.squares_marked("@") == [square_at(0, 2)] and back.text.contains("1 step left")
+    expect figures(back.text, "@@ You", 0).starts_with("0 of 5")
+    start = window.press("uu")
+    expect start.squares_marked("@") == [square_at(0, 0)] and start.text.contains("3 steps left")
+    expect window.press("u").text == start.text
+    expect window.press(" \r").status() == "Choose a hedge to cut."
+    window.quit()
+
+    window = Window.open("--save F")
+    expect window.picture().squares_marked("@") == [square_at(0, 1)]
+    expect window.picture().status() == "Your turn: 2 steps left, and then a cut."
+    window.quit()
+    expect_refusal("--save F --match 2", 2, "--match")
+  })
+}
+
+// A refusal is one line, before the screen opens, and leaves F as it was.
+fn expect_refusal(arguments: Str, exit_code: Int, named: Str) {
+  before = read_file("F")
+  process = scenarios.start_command(arguments, has_terminal: true)
+  expect process.wait_for_exit(1s) == exit_code
+  expect process.stderr().lines().size == 1 and process.stderr().contains(named)
+  expect not process.terminal_output().contains("\x1b") and read_file("F") == before
+}
+
+const match_command = "--match 2 --garden 7 --save F"
+
+test "a finished race or match resumes as finished, but not with other options" with scenarios {
+  run_as_written()
+  scenarios.run(program.main, autostart: false, () => {
+    var window = Window.open(match_command)
+    _ = window.press(turns([0; 10]) + rivals_turn)
+    for _ in 0..2 {
+      window.quit()
+      window = Window.open(match_command)
+      expect standing(window.picture().text) == "First to 2 wins: You 0, Rival 1 / Race 1"
+      expect window.picture().status() == "Your rival has collected every statue, and wins."
+    }
+
+    expect standing(window.press("n").text).ends_with("Race 2: your rival goes first")
+    finished = window.press(rivals_turn + turns([0; 8]) + rivals_turn).text
+    expect finished.contains("Your rival won the match 0–2.") and finished.contains("garden 8,")
+    window.quit()
+
+    expect_refusal("--save F --garden 8", 2, "--garden")
+    expect_refusal("--save F --rival gentle", 2, "--rival")
+    expect_refusal("--save F --match 3", 2, "--match")
+    for arguments in [match_command, "--save F", "--save F --rival cunning"] {
+      window = Window.open(arguments)
+      expect window.picture().text == finished
+      window.quit()
+    }
+  })
+}
+
+test "killed as it previews its cut, the rival takes no more steps" with scenarios {
+  run_as_written()
+  scenarios.run(program.main, autostart: false, settings: ["COLORTERM=truecolor"], () => {
+    var window = Window.open("--garden 7 --save F")
+    _ = window.press(turns([1]))
+    previewing = window.wait(1200ms)
+    expect previewing.squares_marked("&") == [square_at(10, 5)]
+    expect figures(previewing.text, "&& Rival", 0).starts_with("1 of 5")
+    expect previewing.edges_marked("<>") == [edge_at((10, 4), (10, 5))]
+    expect previewing.edges_marked("XX") == [edge_at((7, 2), (7, 3))]
+    expect figures(previewing.text, "@@ You", 1) == "4 → 4 the same"
+    expect figures(previewing.text, "&& Rival", 1) == "13 → 4 9 fewer"
+    window.process.signal(:kill)
+
+    window = Window.open("--garden 7 --save F")
+    resumed = window.picture()
+    youngest = resumed.on_edge(edge_at((0, 3), (0, 4)))
+    expect youngest.style.background == :rgb(255, 255, 255)
+    expect resumed.edges_marked("▓▓") == [edge_at((3, 5), (3, 6))]
+    expect window.press("u").text == resumed.text
+    expect window.wait(300ms).text == previewing.text and window.wait(1s).text == previewing.text
+    cut = window.wait(500ms)
+    expect cut.squares_marked("&") == [square_at(10, 5)] and cut.text.contains("3 steps left")
+    expect cut.edges_marked("▓▓") == [edge_at((7, 2), (7, 3))]
+    window.quit()
+  })
+}
+
+test "a file keeps its gentle rival, and its random garden" with scenarios {
+  run_as_written()
+  scenarios.run(program.main, autostart: false, () => {
+    var window = Window.open("--rival gentle --save F")
+    first = window.picture().text
+    window.quit()
+    window = Window.open(each("--save F", "--rival gentle --save F"))
+    expect window.picture().text == first and first.contains("gentle rival")
+    window.quit()
+  })
+}
+
+test "a bad match makes no file, and a bad file is refused" with scenarios {
+  run_as_written()
+  scenarios.run(program.main, autostart: false, () => {
+    expect_refusal("--match 1 --save F", 2, "--match")
+    expect_refusal("--match 10 --save F", 2, "--match")
+    expect read_file("F") is none
+
+    Window.open(match_command).quit()
+    good = read_file("F") else panic("no file was made")
+    for contents in ["", "hello", good[..good.size / 2]] {
+      write_file("F", contents)
+      expect_refusal("--save F", 1, "resume F:")
+    }
+
+    write_file("folder/other", "kept")
+    expect_refusal("--save folder", 1, "resume folder:")
+    expect_refusal("--save nowhere/F", 1, "use nowhere/F:")
+    expect read_file("folder/other") == "kept" and read_file("nowhere/F") is none
+  })
+}
+
+test "if two runs share a file, the last write wins" with scenarios {
+  run_as_written()
+  scenarios.run(program.main, autostart: false, () => {
+    var first = Window.open("--garden 7 --save F"), second = Window.open("--save F")
+    _ = second.press("  ")
+    last = first.press(" ").text
+    first.quit()
+    second.quit()
+    var third = Window.open("--save F")
+    expect third.picture().text == last
+    third.quit()
+  })
+}
