@@ -1,8 +1,10 @@
 // Stops and resumes the whole program, on a simulated machine with a terminal and a disk.
 import extra/tui { Pane }
-import server/scenarios { HostProcess, read_file, write_file }
+import server/scenarios { HostProcess, read_file, set_disk_fault, write_file }
+import ./app { App }
 import ./main as program
-import ./screens { Picture, edge_at, figures, rivals_turn, square_at, standing, turns }
+import ./matches { Match }
+import ./screens { Picture, Screen, edge_at, figures, rivals_turn, square_at, standing, turns }
 
 // The screen waits for each save, and the simulated disk takes a moment to sync.
 const save_time = 30ms
@@ -115,6 +117,62 @@ test "a finished race or match resumes as finished, but not with other options" 
   })
 }
 
+test "a match ends the same if it's stopped and resumed after every move" with scenarios {
+  run_as_written()
+  set_time_limit(120s)
+  scenarios.run(program.main, autostart: false, () => {
+    var one_sitting = Screen.new(7, :cunning, Match.new(2))
+    while not one_sitting.text().contains("won the match") {
+      // The rival's preview isn't kept, so it takes a second Space to get its cut.
+      has_steps = one_sitting.state.race.steps_left > 0
+      keys = match one_sitting.state.phase() {
+        :walking | :watching => if has_steps { " " } else { "  " }
+        :aiming => "\r"
+        :over => "n"
+      }
+
+      var window = Window.open(match_command)
+      expect window.picture().text.trim_end() == one_sitting.text().trim_end()
+      expect window.press(keys).text.trim_end() == one_sitting.press(keys).trim_end()
+      window.quit()
+    }
+
+    expect one_sitting.text().contains("Your rival won the match 0–2.")
+  })
+}
+
+// What this screen would show after quitting and resuming.
+fn resumed_text(screen: Screen) -> Text {
+  var resumed = Screen.new(0)
+  resumed.state = App.resume(screen.state.progress()) else panic("its own moves were refused")
+  resumed.text()
+}
+
+test "killed at any moment, it has saved all that the screen has shown" with scenarios {
+  run_as_written()
+
+  // These are a step, a step taken back, a cut, and the rival's step and cut.
+  (earlier, key) = each(("", " "), (" ", "u"), ("\r", "\r"), ("\r\r", " "), ("\r\r    ", " "))
+  delay = 10ms * each(0..10)
+  scenarios.run(program.main, autostart: false, () => {
+    var window = Window.open(match_command), one_sitting = Screen.new(7, :cunning, Match.new(2))
+    before = window.press(earlier).text
+    _ = one_sitting.press(earlier)
+    unaimed = resumed_text(one_sitting)
+    after = one_sitting.press(key)
+    set_disk_fault(:slow(30ms), optional: true)
+    window.process.type_text(key)
+    shown = window.wait(delay).text
+    window.process.signal(:kill)
+    set_disk_fault(:ok)
+
+    window = Window.open(match_command)
+    resumed = window.picture().text
+    expect resumed.trim_end() == after.trim_end()
+      or (shown == before and resumed.trim_end() == unaimed.trim_end())
+  })
+}
+
 test "killed as it previews its cut, the rival takes no more steps" with scenarios {
   run_as_written()
   scenarios.run(program.main, autostart: false, settings: ["COLORTERM=truecolor"], () => {
@@ -187,5 +245,30 @@ test "if two runs share a file, the last write wins" with scenarios {
     var third = Window.open("--save F")
     expect third.picture().text == last
     third.quit()
+  })
+}
+
+test "if a write fails, play goes on with a warning until a later change is saved" with scenarios {
+  run_as_written()
+  scenarios.run(program.main, autostart: false, () => {
+    var window = Window.open("--match 9 --garden 18446744073709551615 --save F")
+    title = "The Hedge Grows Back  garden 18446744073709551615, cunning rival"
+    good = read_file("F")
+    set_disk_fault(each(scenarios.DiskFault.full, scenarios.DiskFault.error))
+    warned = window.press(" ")
+    expect warned.text.lines()[0] == "{title} Not being saved"
+      and warned.text.contains("2 steps left")
+    expect standing(warned.text) == "First to 9 wins: You 0, Rival 0 / Race 1: you go first"
+
+    // Neither the rules nor aiming is a change.
+    set_disk_fault(:ok)
+    for key in ["?", "?", "\r", "u"] { expect window.press(key).text.contains("Not being saved") }
+    expect read_file("F") == good
+
+    expect window.press(" ").text.lines()[0] == title
+    window.quit()
+    window = Window.open("--save F")
+    expect window.picture().text.contains("1 step left")
+    window.quit()
   })
 }

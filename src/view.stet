@@ -17,6 +17,8 @@ const sidebar_gap = 2
 const min_columns = board.columns + sidebar_gap + sidebar.columns
 const min_rows = board.rows + 3  // with the title, the status and the keys
 
+const warning = Style { color: :red, bold: true, reverse: true }
+
 const rules: List<Text> = [
   "Walk onto all five of your statues, in any order, before your rival collects theirs.",
   "On your turn, take up to three steps, and then cut any one hedge in the garden. That makes a "
@@ -68,9 +70,10 @@ fn show_race(edit state: App, edit file: SaveFile?) {
   // This comes after all that changes play, and before all that draws it.
   if edit file is some(kept) { kept.keep(state) }
 
-  ui.row(gap: 2, () => {
-    ui.label("The Hedge Grows Back", style: Style { color: :green, bold: true })
-    ui.label("garden {state.seed}, {state.temper.name} rival", style: Style { dim: true })
+  // With the longest garden number, the warning just fits.
+  ui.row(gap: 1, () => {
+    show_title(state)
+    if file?.has_failed == true { ui.label("Not being saved", style: warning) }
   })
 
   shown = state.preview()
@@ -89,6 +92,13 @@ fn show_race(edit state: App, edit file: SaveFile?) {
   })
 
   if state.is_reading_rules { show_rules(edit state) }
+}
+
+fn show_title(state: App) {
+  ui.row(gap: 2, () => {
+    ui.label("The Hedge Grows Back", style: Style { color: :green, bold: true })
+    ui.label("garden {state.seed}, {state.temper.name} rival", style: Style { dim: true })
+  })
 }
 
 fn show_rules(edit state: App) {

@@ -1,41 +1,91 @@
 // Types into the built program, PROGRAM, on a terminal of its own, and checks what it draws.
 //
-// It plays one turn each. Whole races and screens are tested in src/view.tests.
+// It plays one turn each, and saves on a real disk. Whole races and screens are tested in
+// src/view.tests, and resuming in src/sittings.tests.
 import exec
-import net
-import settings
+import io
+import system
 import tasks
 import extra/tui
 
-// Plays the program's output on `screen`, which is a terminal emulator, until that shows `text`.
-fn wait_for(terminal: net.Conn, edit screen: tui.Pane, text: Str) {
-  while not screen.frame(0).text().contains(text) {
-    output = tasks.limit_waits(10s, () => terminal.next()) catch _ { none }
-    _ = screen.push(output else panic("it didn't show {text}, but {screen.frame(0).text()}"))
-  }
-}
+// `screen` is a terminal emulator.
+type Running { child: exec.Child, screen: tui.Pane }
 
-fn main() {
-  program = settings.program("PROGRAM") else panic("PROGRAM isn't set")
+fn Running.start(command: exec.Command) -> Running {
   options = exec.Start {
     input: :terminal,
     output: :terminal,
-    rows: 24,
+    rows: 22,
     columns: 80,
     input_permit: exec.any_input(),
   }
 
-  :started(child) = exec.start(program, options) else panic("it didn't start")
-  terminal = Exec.stream(child, :input) else panic("it has no terminal")
-  var screen = tui.Pane.new(80, 24, 0)
-  wait_for(terminal, edit screen, "The Hedge Grows Back")
-  terminal.add("   ".bytes)
-  wait_for(terminal, edit screen, "after this cut")
-  terminal.add("\r".bytes)
-  wait_for(terminal, edit screen, "Your turn: 3 steps left")
-  terminal.add("q".bytes)
+  :started(child) = exec.start(command, options) else panic("it didn't start")
+  Running { child, screen: tui.Pane.new(80, 22, 0) }
+}
+
+fn Running.send(self, keys: Str) {
+  terminal = Exec.stream(@child, :input) else panic("it has no terminal")
+  terminal.add(keys.bytes)
+}
+
+fn Running.next_output(self) -> List<u8>? {
+  terminal = Exec.stream(@child, :input) else panic("it has no terminal")
+  tasks.limit_waits(10s, () => terminal.next())
+}
+
+fn Running.text(self) -> Text { @screen.frame(0).text() }
+
+// Plays the program's output on the screen until that shows `text`.
+fn Running.wait_for(edit self, text: Str) {
+  while not @text().contains(text) {
+    output = @next_output() catch _ { none }
+    _ = @screen.push(output else panic("it didn't show {text}, but {@text()}"))
+  }
+}
+
+fn Running.press(edit self, keys: Str, expected: Str) {
+  @send(keys)
+  @wait_for(expected)
+}
+
+fn Running.quit(self) {
+  @send("q")
 
   // Read to the end, since it can't end while the terminal's buffer is full.
-  while tasks.limit_waits(10s, () => terminal.next()) is not none {}
-  if not exec.wait_for_end(child) is :exited(0) { panic("it didn't end cleanly") }
+  while @next_output() is not none {}
+  if not exec.wait_for_end(@child) is :exited(0) { panic("it didn't end cleanly") }
+}
+
+fn play_a_turn_each(program: system.Setting) {
+  var game = Running.start("{program}")
+  game.wait_for("The Hedge Grows Back")
+  game.press("   ", "after this cut")
+  game.press("\r", "Your turn: 3 steps left")
+  game.quit()
+}
+
+fn save_while_the_folder_is_away(program: system.Setting) {
+  io.make_folders("D")
+  var game = Running.start("{program} --match 9 --garden 18446744073709551615 --save D/F")
+  game.wait_for("garden 18446744073709551615, cunning rival")
+  game.wait_for("First to 9 wins: You 0, Rival 0")
+
+  io.rename("D", "away")
+  game.press(" ", "2 steps left")
+  game.wait_for("Not being saved")
+  io.rename("away", "D")
+  game.press(" ", "1 step left")
+  if game.text().contains("Not being saved") { panic("the warning stayed") }
+  game.quit()
+
+  var resumed = Running.start("{program} --save D/F")
+  resumed.wait_for("1 step left")
+  resumed.quit()
+}
+
+fn main() {
+  program = Env.get("PROGRAM") else panic("PROGRAM isn't set")
+  play_a_turn_each(program)
+  save_while_the_folder_is_away(program)
 }
