@@ -6,6 +6,7 @@ import ./game { Game, Move, Side }
 import ./grid { Direction, Edge, Square }
 import ./matches { Match }
 import ./preview { Preview }
+import ./replay
 import ./rival { Temper }
 
 pub type Phase = walking | aiming | watching | over
@@ -39,6 +40,8 @@ pub type App {
   claim @earlier.size == if @race.turn == :you { 3 - @race.steps_left } else { 0 }
   claim every i in 1..@earlier.size { @earlier[i].is_step_from(@earlier[i - 1]) }
   claim if @earlier.last() is some(before) { @race.is_step_from(before) }
+  // The moves lead from the start of the garden to this very race.
+  claim replay.leads_to(@seed, goes_first(@contest), @moves, @race, @earlier, @regrown)
   // The cursor is always on a cut that's allowed.
   claim if @aim is some(aim) { @race.winner() is none and @race.maze.is_hedge(aim.hedge) }
   // The cunning rival never aims at a cut that leaves the player a win that it could have stopped.
@@ -99,11 +102,31 @@ pub fn App.progress(self) -> Progress {
 
 // Plays the moves again. Returns none if one of them isn't allowed.
 pub fn App.resume(progress: Progress) -> App? {
+  claim terminates
   claim never panics
+  claim (result is none)
+    == (replay.outcome(progress.garden, goes_first(progress.contest), progress.moves) is none)
+  claim if result is some(app) { app.progress() == progress and not app.is_reading_rules }
 
-  var race = Game.new(progress.garden, goes_first(progress.contest))
+  // Aiming isn't kept, so there's a cursor only if the player has no steps left.
+  claim if result is some(app) and app.aim is some(aim) {
+    app.race.turn == :you and app.race.steps_left == 0 and aim == first_aim(app.race)
+  }
+
+  Progress { garden, temper, contest, moves } = progress
+  first = goes_first(contest)
+  var race = Game.new(garden, first)
   var earlier = List<Game>(), regrown: Edge? = none
-  for move in progress.moves {
+  for done, move in moves {
+    invariant replay.leads_to(garden, first, moves[..done], race, earlier, regrown)
+    invariant earlier.size == if race.turn == :you { 3 - race.steps_left } else { 0 }
+    invariant every i in 1..earlier.size { earlier[i].is_step_from(earlier[i - 1]) }
+    invariant if earlier.last() is some(before) { race.is_step_from(before) }
+
+    proof if replay.outcome(garden, first, moves[..=done]) is none {
+      replay.stays_forbidden(garden, first, moves, done + 1)
+    }
+
     match move {
       :step(to) => {
         if race.turn == :you { earlier.push(race) }
@@ -118,8 +141,19 @@ pub fn App.resume(progress: Progress) -> App? {
 
   has_to_cut = race.turn == :you and race.steps_left == 0 and race.winner() is none
   aim: Aim? = if has_to_cut { first_aim(race) } else { none }
-  Progress { garden, temper, contest, moves } = progress
   App { seed: garden, temper, contest, race, moves, earlier, aim, regrown }
+}
+
+// Whenever play stops, all of it comes back, apart from the cursor, a refusal and the open rules.
+pub proof fn resuming_changes_nothing(app: App) {
+  claim App.resume(app.progress()) is some(resumed)
+    and resumed.seed == app.seed
+    and resumed.temper == app.temper
+    and resumed.contest == app.contest
+    and identical(resumed.race, app.race)
+    and resumed.moves == app.moves
+    and identical(resumed.earlier, app.earlier)
+    and resumed.regrown == app.regrown
 }
 
 pub fn App.phase(self) -> Phase {

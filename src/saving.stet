@@ -8,6 +8,8 @@ data Save { first_garden: u64, progress: Progress }
 
 Save is Json { is_saved = true }
 
+proof fn reads_back(save: Save) { claim json.decode_saved<Save>(json.encode(save)) == save }
+
 pub table Damage   | message: LogLine {
   not_a_file       | "it isn't a file"
   not_a_save       | "it isn't a save, or it's damaged"
