@@ -76,6 +76,10 @@ pub type App {
       identical(@race, old @race) and @aim == old @aim
     }
   }
+  // A win stays won, until the next race takes it into the match's score.
+  claim every method except [start_next_race] {
+    if (old @race).winner() is not none { identical(@race, old @race) }
+  }
   claim every method except [start_next_race] { @seed == old @seed and @contest == old @contest }
   claim every method {
     @temper == old @temper and @contest?.goal == (old @contest)?.goal
@@ -344,6 +348,24 @@ pub fn App.start_next_race(edit self) {
   claim if (old self).phase() != :over { identical(self, old self) }
   claim if (old self).phase() == :over {
     @seed == old @seed +% 1 and identical(@race, Game.new(@seed, goes_first(@contest)))
+  }
+
+  // The finished race counts once, for its winner, and the other gardener goes first. If it won the
+  // match, a new one starts with the player.
+  claim if (old @race).winner() is some(winner) and old @contest is some(was) {
+    yours = was.your_wins + Int(winner == :you)
+    theirs = was.rival_wins + Int(winner == :rival)
+    @contest is some(now)
+      and if max(yours, theirs) < was.goal {
+        now.your_wins == yours and now.rival_wins == theirs and @race.turn != was.goes_first()
+      } else {
+        now.your_wins == 0 and now.rival_wins == 0 and @race.turn == :you
+      }
+  }
+
+  // The score that's shown doesn't jump, unless the match is over.
+  claim if old @contest is some(was) and was.winner(old @race) is none {
+    every side: Side { @contest?.wins(side, @race) == was.wins(side, old @race) }
   }
 
   if @phase() != :over { return }

@@ -25,6 +25,9 @@ pub fn Match.goes_first(self) -> Side {
 
 // A gardener's wins so far, including the latest race.
 pub fn Match.wins(self, side: Side, latest: Game) -> Size {
+  claim if side == :you { result == @your_wins + Int(latest.winner() == :you) }
+  claim if side == :rival { result == @rival_wins + Int(latest.winner() == :rival) }
+
   before = if side == :you { @your_wins } else { @rival_wins }
   before + Int(latest.winner() == side)
 }
