@@ -97,3 +97,14 @@ test "a power cut at any point in a write leaves a whole save" {
   Disk.restart(each(0..10))
   expect saved_progress() == state.progress() or (file.has_failed and saved_progress() == before)
 }
+
+test "a new file is refused only if it wasn't made" {
+  state = App.new(7, :cunning)
+  Fs.failing_changes = [each(0..8)]
+  _ = SaveFile.create("F", state) catch _ {
+    expect not Fs.files.has("F")
+    return
+  }
+
+  expect saved_progress() == state.progress()
+}
