@@ -45,6 +45,10 @@ fn begin(options: Options) -> App {
 }
 
 fn begin_or_resume(options: Options, path: Path) -> Sitting {
+  // A file that exists is only read, whether it's resumed or refused.
+  claim before SaveFile.create(made, _) { SaveFile.resume(made) returned none }
+  claim never uses files except [files.read, SaveFile.create]
+
   (state, file) = SaveFile.resume(path) else {
     fresh = begin(options)
     return Sitting { state: fresh, file: SaveFile.create(path, fresh) }

@@ -4,11 +4,11 @@ import json { Json }
 import ./app { App, Progress }
 
 // `first_garden` is the one that the file began in. The rival and a match's goal never change.
-data Save { first_garden: u64, progress: Progress }
+pub data Save { first_garden: u64, progress: Progress }
 
 Save is Json { is_saved = true }
 
-proof fn reads_back(save: Save) { claim json.decode_saved<Save>(json.encode(save)) == save }
+pub proof fn reads_back(save: Save) { claim json.decode_saved<Save>(json.encode(save)) == save }
 
 pub table Damage   | message: LogLine {
   not_a_file       | "it isn't a file"
@@ -42,6 +42,8 @@ pub fn SaveFile.create(path: Path, state: App) -> SaveFile {
 
 // Returns none if there's no such file.
 pub fn SaveFile.resume(path: Path) -> (App, SaveFile)? {
+  claim never uses files except [files.read]
+
   found = try io.stat(path)
 
   // Reading a pipe or a device might never end.
