@@ -31,7 +31,7 @@ pub type SaveFile { path: Path, latest: Save, pub readonly has_failed: Bool = fa
 pub fn SaveFile.create(path: Path, state: App) -> SaveFile {
   save = Save { first_garden: state.seed, progress: state.progress() }
   io.save(path, json.encode(save)) catch e {
-    if not io.exists(path) { fail e }
+    if io.stat(path) is none { fail e }
 
     // Only its last sync failed. The file was made, so it's too late to refuse.
     return SaveFile { path, latest: save, has_failed: true }

@@ -1,3 +1,4 @@
+import file_details
 import system { FakeDisk }
 import ./matches { Match }
 
@@ -107,4 +108,10 @@ test "a new file is refused only if it wasn't made" {
   }
 
   expect saved_progress() == state.progress()
+}
+
+test "a link into a folder that doesn't exist is refused" {
+  file_details.make_symlink("nowhere/F", "F")
+  expect SaveFile.resume("F") is none
+  expect SaveFile.create("F", App.new(7, :cunning)) fails io.Error { .. }
 }
