@@ -58,3 +58,5 @@ None.
 - Only a step, a step taken back, a cut or a new race writes to a file that exists. Resuming, aiming
   and quitting don't, even after a write has failed. So a file that can be read but not written
   resumes, and the warning comes with the first change.
+- If a write lands but the disk fails to sync it, the file has the new save and the warning shows.
+- FILE has to be an ordinary file, or a link to one. A pipe or a device is refused.

@@ -3,11 +3,12 @@
 A race through a hedge maze, in your terminal. Collect your five statues before the program's
 gardener collects theirs. On a turn you walk up to three steps, and then cut any one hedge. That
 makes a loop, and the oldest passage on the loop grows shut, perhaps sending your rival the long way
-around. Every cut is previewed before you make it. You go first, with a full turn, which is an
-advantage: when two gardeners play alike, the first wins about 6 races in 10.
+around. Every cut is previewed before you make it. Outside a match you always go first, with a full
+turn, which is an advantage: when two gardeners play alike, the first wins about 6 races in 10.
 
     stet build
     tmp/main
+    tmp/main --match 3 --save hedge.json
     tmp/main --garden 7 --rival gentle
 
 A garden's number always gives the same maze. A `gentle` rival thinks only of its own way, though
@@ -52,11 +53,36 @@ Arrows aim · Tab next that matters · Enter cut · u undo · ? rules · q quit
 | Enter | Stop walking early, or make the cut |
 | Tab | Skip to the next cut that changes either distance |
 | `u` or Backspace | Take back a step of this turn |
-| `n` | Go on to the next garden, once the race is over |
+| `n` | Go on to the next garden, once the race is over, and to a new match once that's won |
 | `?` | Show the rules |
 | `q` | Quit |
 
+## A match
+`--match N` plays until someone has won N races, where N is from 2 to 9. You go first in races 1, 3,
+5 and so on, and your rival in the others. A race counts at its winning step, and `n` starts the
+next, in the next garden. The top of the sidebar has N, the wins and the race's number, and until
+the first cut, who goes first. Once the match is won, `n` starts a new one, with you first.
+
+## Saving
+`--save FILE` keeps your play, in a match or not. If FILE doesn't exist, it's made at once. Every
+step, step taken back, cut and new race is in it before the screen shows it, so you can quit or kill
+the program at any moment. Without `--save`, no file is read or written.
+
+To resume, give the same command again, or just `--save FILE`. You can still take back this turn's
+steps. Aiming isn't kept: with steps left you're walking again, and the rival previews its cut
+afresh.
+
+- A `--garden`, `--rival` or `--match` that differs from how FILE began is refused with exit code 2,
+  like any bad option.
+- A FILE that can't be read or made, isn't a whole save, or holds a position or a score that the
+  rules forbid is refused with exit code 1. No refusal changes it.
+- If a later write fails, play goes on, and FILE keeps its last good save. The top line says "Not
+  being saved" until a later change is saved.
+- If two runs share FILE, the last write wins, and neither run is told.
+
 ## What's proved
+These hold whoever goes first, and in resumed play too.
+
 - In every maze, new or after any cuts, there's exactly one route between any two squares.
 - A cut opens the chosen hedge as the youngest passage, and closes the oldest passage on the new
   loop. Every other passage stays open, in the same order of age.
@@ -76,7 +102,7 @@ Arrows aim · Tab next that matters · Enter cut · u undo · ? rules · q quit
   with the next number, and the rival keeps its temper.
 - Every new garden is level: the rival's start, statues and routes are yours after half a turn, and
   each passage is next in age to its opposite. You each have five statues, and no two things start
-  on one square. You go first, so this doesn't say that you're equally likely to win.
+  on one square. One of you goes first, so this doesn't say that you're equally likely to win.
 - The cunning rival never leaves you a win on your next turn that one of its cuts could have
   stopped. That covers every walk of three steps or fewer, including one that turns back.
 - The rival proposes the cut that scores best by distances, unless it's cunning and that cut would
@@ -84,10 +110,18 @@ Arrows aim · Tab next that matters · Enter cut · u undo · ? rules · q quit
   choice. The score itself, and ties among those cuts, are only tested.
 - The rival only proposes moves that are allowed. Planting a garden always comes to an end. It,
   your actions and the rival's never panic.
+- In a match, each race counts once, for its winner, from its winning step. You go first in the odd
+  races, and the rival in the even ones. The match is won just when someone has N wins, and the next
+  is to the same N, from 0–0. Outside a match, you always go first.
+- Resuming from the record of any play gives the same garden, rival, match, race, last grown hedge
+  and steps to take back. A record resumes only if each of its moves is allowed, and replaying it
+  never panics. A save's text reads back as the record that it was made from.
+- A file that's found at the start is only read, until the screen opens.
 
-The proofs stop at `App`, in app.stet, and say nothing about keys, time or the screen. They rest on
-a few one-line definitions, such as `Edge.joins`, `Maze.is_hedge`, `row_of` and `column_of`, and
-don't cover running out of memory.
+Apart from those about the file, the proofs stop at `App`, in app.stet. They say nothing about keys,
+time, the screen or when the file is written. They rest on a few one-line definitions, such as
+`Edge.joins`, `Maze.is_hedge`, `Match.race_number`, `row_of` and `column_of`, and don't cover
+running out of memory.
 
 ## What's only tested
 - What each key does, such as that Enter confirms and that each arrow goes its own way.
@@ -102,6 +136,10 @@ don't cover running out of memory.
 - That a garden's number gives the same garden in every version, and that statues are spread out.
 - Where the rival walks, how it scores a cut, its pace, and that its races come to an end. Also that
   the cut that it previews is the one proposed for the temper that you chose.
+- What the screen and the rules say about a match.
+- That the file gets each change before the screen does, that it stays whole through a kill, a power
+  cut or a failing disk, and the warning. A whole match is also stopped and resumed at every move.
+- Which files and options are refused, and how.
 - The command line, and putting the terminal back.
 
 ## The files in src/
@@ -112,12 +150,16 @@ don't cover running out of memory.
 | maze.stet | Passages by age, routes and cuts |
 | planting.stet, planting_proofs.stet | Random gardens, and why they're level |
 | game.stet | Turns, statues and the winner |
+| matches.stet | A match's score, and who goes first |
 | preview.stet | Distances, and what a cut would do to them |
 | rival.stet, rival_proofs.stet | The program's gardener, and why it sees every win coming |
 | aim.stet, app.stet | The cursor, and the state of the interface |
+| replay.stet | What a race's moves lead to, for the proof about resuming |
+| saving.stet | The file, which is JSON: how play began, the score and the latest race's moves |
 | board.stet, sidebar.stet, view.stet | The screen and its keys |
 | main.stet | The command line and the terminal |
 | model.tests | The plain maze that tests compare with |
 | screens.tests | Running the view with no terminal, and reading its screen back |
 | palettes.tests | What a terminal with fewer colors shows, and its contrast |
 | play.tests | Every screen of a race, compared with the plain maze |
+| sittings.tests | The whole program, stopped and resumed on a simulated machine |
