@@ -1,7 +1,10 @@
 # Notes
 
 ## Open questions about the spec
-None.
+- Should `R` do more in a match? Its ticket says that it always works, but doesn't mention matches,
+  where it would let you drop a race that you're losing, or wipe out one that has counted. Rule 12
+  forbids both. So in a match `R` works only while you're taking the race's first turn, when it takes
+  back no more than `u` could. At any other time it does nothing, and the last line doesn't offer it.
 
 ## Rules that must always hold
 1. There's exactly one route between any two squares, so nobody is ever sealed in.
@@ -21,9 +24,13 @@ None.
 12. In a match, every race that's begun is played to its end before another begins, and counts once,
     for its winner. We go first by turns.
 13. Every rule of a race still holds when the rival goes first, and in whatever a file resumes.
-14. With `--save`, each step, step taken back, cut and new race is in the file before the screen
-    shows it, or else the screen says that play isn't being saved. The file is always a whole save.
+14. With `--save`, each step, step taken back, cut, new race and race started again is in the file
+    before the screen shows it, or else the screen says that play isn't being saved. The file is
+    always a whole save.
 15. A refusal leaves the file as it was. Without `--save`, no file is read or written.
+16. A race that's started again keeps nothing of the earlier try: the same moves give the same race
+    as they would have the first time.
+17. `R` never changes the garden's number or the rival's temper.
 
 ## Other rules
 - Any inner hedge can be cut, wherever the gardener stands.
@@ -55,8 +62,8 @@ None.
 - A save is refused unless legal moves lead to its position from the start of its garden, and its
   score fits the number of gardens played. The rival's past moves have to be legal, but needn't be
   the ones that it would choose.
-- Only a step, a step taken back, a cut or a new race writes to a file that exists. Resuming, aiming
-  and quitting don't, even after a write has failed. So a file that can be read but not written
-  resumes, and the warning comes with the first change.
+- Only a step, a step taken back, a cut, a new race or an `R` that undoes a move writes to a file
+  that exists. Resuming, aiming and quitting don't, even after a write has failed. So a file that can
+  be read but not written resumes, and the warning comes with the first change.
 - If a write lands but the disk fails to sync it, the file has the new save and the warning shows.
 - FILE has to be an ordinary file, or a link to one. A pipe or a device is refused.
