@@ -53,9 +53,9 @@ pub type App {
     or @aim is not none
     or @race.turn == :rival
     or @race.winner() is not none
-  // Whatever is done, the race changes only by a step, by the player's taking one back, or by the
-  // cut under the cursor.
-  claim every method except [start_next_race] {
+  // Once it has started, the race changes only by a step, by the player's taking one back, or by
+  // the cut under the cursor.
+  claim every method except [start_next_race, start_again] {
     identical(@race, old @race)
       or @race.is_step_from(old @race)
       or (@race.turn == :you and (old @race).is_step_from(@race))
@@ -63,21 +63,23 @@ pub type App {
   }
   // The earlier races are the ones that really were. A step adds the race that it started from, and
   // a step back returns to the last of those.
-  claim every method except [start_next_race] {
+  claim every method except [start_next_race, start_again] {
     if @earlier.size > old @earlier.size {
       identical(@earlier, old @earlier + [old @race])
     } else if @race.turn == :you and (old @race).turn == :you {
       identical(@earlier + [@race], (old @earlier + [old @race])[..=@earlier.size])
     }
   }
-  // Nothing that the player does on the rival's turn moves the rival or its cursor.
-  claim every pub method except [advance_rival] {
+  // Short of starting again, nothing that the player does on the rival's turn moves the rival or
+  // its cursor.
+  claim every pub method except [advance_rival, start_again] {
     if (old @race).turn == :rival and (old @race).winner() is none {
       identical(@race, old @race) and @aim == old @aim
     }
   }
-  // A win stays won, until the next race takes it into the match's score.
-  claim every method except [start_next_race] {
+  // A win stays won, until the next race takes it into the match's score, or a single race is
+  // started again.
+  claim every method except [start_next_race, start_again] {
     if (old @race).winner() is not none { identical(@race, old @race) }
   }
   claim every method except [start_next_race] { @seed == old @seed and @contest == old @contest }
@@ -370,4 +372,25 @@ pub fn App.start_next_race(edit self) {
 
   if @phase() != :over { return }
   self = App.new(@seed +% 1, @temper, @contest?.after(@race))
+}
+
+// In a match, every race is played to its end, so only steps that could be taken back may be
+// undone.
+pub fn App.can_start_again(self) -> Bool {
+  @contest is none or (@regrown is none and @phase() is :walking | :aiming)
+}
+
+// Puts the race back as it began.
+pub fn App.start_again(edit self) {
+  claim never panics
+
+  // It works in any single race, and in a match while the player takes the race's first turn. Then
+  // nothing is left of the earlier try.
+  claim if @contest is none or (old @regrown is none and (old self).phase() is :walking | :aiming) {
+    identical(self, App.new(old @seed, old @temper, old @contest))
+  } else {
+    identical(self, old self)
+  }
+
+  if @can_start_again() { self = App.new(@seed, @temper, @contest) }
 }

@@ -6,6 +6,7 @@ import ./grid { Edge }
 import ./matches { Match }
 import ./model
 import ./palettes
+import ./rival { Temper }
 import ./screens { Picture, Screen, figures }
 
 // How each gardener is shown. Green is good news for the player, whoever makes the cut.
@@ -158,6 +159,21 @@ test "whatever keys are pressed, the screen tells the truth" (
 ) {
   var screen = Screen.new(seed, :cunning, contest)
   for choice in choices { check_and_press(edit screen, keys[choice % keys.size]) }
+}
+
+test "after R, the same keys give the same screens as they would have the first time" (
+  seed: u64,
+  temper: Temper,
+  first_try: [u8; 30],
+  second_try: [u8; 20],
+) {
+  var again = Screen.new(seed, temper), fresh = Screen.new(seed, temper)
+  for choice in first_try { _ = again.press(keys[choice % keys.size]) }
+  expect again.picture_after("R") == fresh.picture()
+  for choice in second_try {
+    key = keys[choice % keys.size]
+    expect again.picture_after(key) == fresh.picture_after(key)
+  }
 }
 
 test "every screen of a whole race tells the truth" {

@@ -62,6 +62,11 @@ pub type Picture { pub text: Text, cells: List<List<Run>> }
 
 pub fn Screen.picture(edit self) -> Picture { Picture.of(@frame()) }
 
+pub fn Screen.picture_after(edit self, keys: Str) -> Picture {
+  @session.send_keys(keys)
+  @picture()
+}
+
 pub fn Picture.of(frame: Frame) -> Picture {
   cells = frame.runs().map(row => row.flat_map(run => {
     run.text.char_list().map(character => Run { text: "{character}", style: run.style })

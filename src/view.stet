@@ -140,6 +140,7 @@ fn handle_keys(edit state: App) {
   if ui.is_pressed(:enter) { state.confirm() }
   if ui.is_pressed(:char('u')) or is_backspace_pressed() { state.take_back() }
   if ui.is_pressed(:char('n')) { state.start_next_race() }
+  if ui.is_pressed(:char('R')) { state.start_again() }
   if ui.is_pressed(:char('?')) { state.is_reading_rules = true }
 }
 
