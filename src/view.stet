@@ -26,8 +26,8 @@ const rules: List<Text> = [
     + "between any two squares.",
   "A good cut is a shortcut for you, a detour for your rival, or both. As you aim, the garden "
     + "shows what would close, and how far you'd each have to go. Tab skips to the next cut that "
-    + "changes either distance.",
-  "You can use w, a, s and d, or h, j, k and l, in place of the arrows.",
+    + "changes either distance.\n"
+    + "You can use w, a, s and d, or h, j, k and l, in place of the arrows.",
 ]
 
 table keys_for(direction: Direction) -> [Key; 3] {
@@ -37,12 +37,13 @@ table keys_for(direction: Direction) -> [Key; 3] {
   :right => [:right, :char('d'), :char('l')]
 }
 
-table key_hints(phase: Phase, is_match_won: Bool) -> Str {
-  :walking  | _     => "Arrows walk · Space follow dots · Enter stop here · u undo"
-  :aiming   | _     => "Arrows aim · Tab next that matters · Enter cut · u undo"
-  :watching | _     => "Space hurry"
-  :over     | false => "n next garden"
-  :over     | true  => "n next garden, and a new match"
+table key_hints(phase: Phase, is_match_won: Bool, can_start_again: Bool) -> Str {
+  :walking  | _     | _     => "Arrows walk · Space follow dots · Enter stop here · u undo"
+  :aiming   | _     | _     => "Arrows aim · Tab next that matters · Enter cut · u undo"
+  :watching | _     | _     => "Space hurry"
+  :over     | false | true  => "n next garden · R this garden again"
+  :over     | false | false => "n next garden"
+  :over     | true  | _     => "n next garden, and a new match"
 }
 
 table explanation(refusal: Refusal) -> Str {
@@ -87,9 +88,8 @@ fn show_race(edit state: App, edit file: SaveFile?) {
 
   ui.label(status(state), style: Style { bold: true })
   is_match_won = state.contest?.winner(state.race) is not none
-  ui.label("{key_hints(state.phase(), is_match_won)} · ? rules · q quit", style: Style {
-    dim: true,
-  })
+  hints = key_hints(state.phase(), is_match_won, state.can_start_again())
+  ui.label("{hints} · ? rules · q quit", style: Style { dim: true })
 
   if state.is_reading_rules { show_rules(edit state) }
 }
@@ -106,7 +106,12 @@ fn show_rules(edit state: App) {
   width = if state.contest is none { 66 } else { min_columns }
   ui.dialog("rules", "How to play", width: :fixed(width), gap: 1, () => {
     for paragraph in rules { ui.text(paragraph) }
-    if state.contest is some(contest) { ui.text(match_rules(contest, state.race)) }
+    if state.contest is some(contest) {
+      ui.text(match_rules(contest, state.race))
+    } else {
+      ui.text("A capital R starts this race again, in the same garden.")
+    }
+
     if ui.is_pressed(:escape, help: "back to the race")
         or ui.is_pressed(:enter)
         or ui.is_pressed(:char('?')) {
@@ -122,7 +127,9 @@ fn show_rules(edit state: App) {
 fn match_rules(contest: Match, race: Game) -> Text {
   "The first to win {contest.goal} races wins the match. You go first in races 1, 3, 5 and so on, "
     + "and your rival in the others. When a race is over, n starts the next. This is race "
-    + "{contest.race_number()}: You {contest.wins(:you, race)}, Rival {contest.wins(:rival, race)}."
+    + "{contest.race_number()}: You {contest.wins(:you, race)}, Rival {contest.wins(:rival, race)}. "
+    + "Every race is played to its end, so a capital R starts it again only until you cut or your "
+    + "rival moves."
 }
 
 fn handle_keys(edit state: App) {

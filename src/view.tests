@@ -342,6 +342,32 @@ test "after a match's first cut, R gets nobody out of a race or its result" {
   expect screen.text().contains("Your rival won the match 0–2.")
 }
 
+test "the last line offers R once a race is over, but not in a match" {
+  (contest, hints): (Match?, Str) = each(
+    (none, "n next garden · R this garden again · ? rules · q quit"),
+    (Match.new(2), "n next garden · ? rules · q quit"),
+  )
+  var screen = Screen.new(7, :cunning, contest)
+  screen.session.resize((80, 22))
+  expect screen.press(turns([0; 10]) + rivals_turn).lines()[21] == hints
+}
+
+test "the rules explain R, and fit between the title and the last line" {
+  (contest, words): (Match?, Str) = each(
+    (none, "A capital R starts this race again, in the same garden."),
+    (
+      Match { goal: 9, your_wins: 8, rival_wins: 8 },
+      "R starts it again only until you cut or your rival moves.",
+    ),
+  )
+  var screen = Screen.new(7, :cunning, contest)
+  screen.session.resize((80, 22))
+  before = screen.text()
+  text = screen.press("?")
+  expect text.contains(words) and text.contains("back to the race")
+  for row in [0, 21] { expect text.lines()[row] == before.lines()[row] }
+}
+
 // Presses Tab, and reads the player's distance after that cut.
 fn Screen.next_offer(edit self) -> Int {
   row = figures(@press("\t"), "@@ You", 1)
