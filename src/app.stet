@@ -392,5 +392,15 @@ pub fn App.start_again(edit self) {
     identical(self, old self)
   }
 
+  // It's no way out of a match's race. It never undoes a cut or a win, or touches the rival or its
+  // turn, and the most that it does is to take back the steps of this turn.
+  claim if @contest is not none {
+    identical(@race.maze, old @race.maze)
+      and @race.winner() == (old @race).winner()
+      and @race.rival == old @race.rival
+      and (identical(@race, old @race) or identical(@race, (old @earlier + [old @race])[0]))
+  }
+
+  proof replay.before_any_cut(@seed, goes_first(@contest), @moves)
   if @can_start_again() { self = App.new(@seed, @temper, @contest) }
 }

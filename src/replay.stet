@@ -1,4 +1,4 @@
-// What a race's moves lead to. Only proofs use this, to show that resuming changes nothing.
+// What a race's moves lead to. Only proofs use this, for resuming and for starting again.
 import ./game { Game, Move, Side }
 import ./grid { Edge, Square }
 
@@ -70,4 +70,15 @@ pub proof fn stays_forbidden(garden: u64, first: Side, moves: [Move], count: Int
   if count < moves.size {
     stays_forbidden(garden, first, moves[..moves.size - 1], count)
   }
+}
+
+// Until the first cut it's still the first turn, so the player's steps lead back to the new race.
+pub proof fn before_any_cut(garden: u64, first: Side, moves: [Move]) {
+  claim if outcome(garden, first, moves) is some(end)
+      and end.regrown is none
+      and end.race.turn == :you {
+    new_race(garden, first) is some(start) and identical(start, (end.earlier + [end.race])[0])
+  }
+
+  if moves.size > 0 { before_any_cut(garden, first, moves[..moves.size - 1]) }
 }
