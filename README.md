@@ -54,8 +54,15 @@ Arrows aim · Tab next that matters · Enter cut · u undo · ? rules · q quit
 | Tab | Skip to the next cut that changes either distance |
 | `u` or Backspace | Take back a step of this turn |
 | `n` | Go on to the next garden, once the race is over, and to a new match once that's won |
+| `R` | Start this race again, in the same garden |
 | `?` | Show the rules |
 | `q` | Quit |
+
+## Trying again
+A capital `R` puts the race back as it began, in the garden on the screen and against the same
+rival, so the same moves give the same race. It asks no question. Outside a match it works on either
+gardener's turn and once the race is over, but not while the rules are open or the window is too
+small.
 
 ## A match
 `--match N` plays until someone has won N races, where N is from 2 to 9. You go first in races 1, 3,
@@ -63,10 +70,13 @@ Arrows aim · Tab next that matters · Enter cut · u undo · ? rules · q quit
 next, in the next garden. The top of the sidebar has N, the wins and the race's number, and until
 the first cut, who goes first. Once the match is won, `n` starts a new one, with you first.
 
+Each race of a match is played to its end, and its result stands. So there `R` works only until you
+cut or your rival moves, and after that it does nothing.
+
 ## Saving
 `--save FILE` keeps your play, in a match or not. If FILE doesn't exist, it's made at once. Every
-step, step taken back, cut and new race is in it before the screen shows it, so you can quit or kill
-the program at any moment. Without `--save`, no file is read or written.
+step, step taken back, cut, new race and `R` is in it before the screen shows it, so you can quit or
+kill the program at any moment. Without `--save`, no file is read or written.
 
 To resume, give the same command again, or just `--save FILE`. You can still take back this turn's
 steps. Aiming isn't kept: with steps left you're walking again, and the rival previews its cut
@@ -95,11 +105,15 @@ These hold whoever goes first, and in resumed play too.
   only cuts what it has previewed. There's always a hedge to cut.
 - Taking back a step returns to the race just as it was before that step. It never undoes a cut or
   a win, moves the rival or gains a step.
-- A race changes only by a step, by your taking one back, or by the cut under the cursor. On the
-  rival's turn, you can hurry it, but nothing else that you do moves it or its cursor.
+- Unless you start it again, a race changes only by a step, by your taking one back, or by the cut
+  under the cursor. On the rival's turn, you can hurry it or start again, but nothing else that you
+  do moves it or its cursor.
+- Outside a match, starting again always gives a new race in the same garden, against the same
+  rival, with nothing left of the earlier try. In a match it does so only while you take the race's
+  first turn. There it never undoes a cut or a win, moves the rival or changes the score.
 - Skipping to a cut that changes either distance finds one whenever there is one.
-- Each race starts in the garden with its number. It's replaced only once it's over, by the garden
-  with the next number, and the rival keeps its temper.
+- Each race starts in the garden with its number. That garden is replaced only once the race is
+  over, by the one with the next number, and the rival keeps its temper.
 - Every new garden is level: the rival's start, statues and routes are yours after half a turn, and
   each passage is next in age to its opposite. You each have five statues, and no two things start
   on one square. One of you goes first, so this doesn't say that you're equally likely to win.
@@ -136,7 +150,7 @@ running out of memory.
 - That a garden's number gives the same garden in every version, and that statues are spread out.
 - Where the rival walks, how it scores a cut, its pace, and that its races come to an end. Also that
   the cut that it previews is the one proposed for the temper that you chose.
-- What the screen and the rules say about a match.
+- What the screen and the rules say about a match, and about `R`.
 - That the file gets each change before the screen does, that it stays whole through a kill, a power
   cut or a failing disk, and the warning. A whole match is also stopped and resumed at every move.
 - Which files and options are refused, and how.
@@ -154,7 +168,7 @@ running out of memory.
 | preview.stet | Distances, and what a cut would do to them |
 | rival.stet, rival_proofs.stet | The program's gardener, and why it sees every win coming |
 | aim.stet, app.stet | The cursor, and the state of the interface |
-| replay.stet | What a race's moves lead to, for the proof about resuming |
+| replay.stet | What a race's moves lead to, for the proofs about resuming and starting again |
 | saving.stet | The file, which is JSON: how play began, the score and the latest race's moves |
 | board.stet, sidebar.stet, view.stet | The screen and its keys |
 | main.stet | The command line and the terminal |
