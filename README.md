@@ -119,22 +119,23 @@ These hold whoever goes first, and in resumed play too.
   on one square. One of you goes first, so this doesn't say that you're equally likely to win.
 - The cunning rival never leaves you a win on your next turn that one of its cuts could have
   stopped. That covers every walk of three steps or fewer, including one that turns back.
-- The rival proposes the cut that scores best by distances, unless it's cunning and that cut would
-  leave you a win that another stops. Then no other cut that stops the win scores better than its
-  choice. The score itself, and ties among those cuts, are only tested.
-- The rival only proposes moves that are allowed. Planting a garden always comes to an end. It,
-  your actions and the rival's never panic.
+- The rival chooses the cut that scores best by distances. When the cunning one has to stop your
+  win, it chooses the best of the cuts that do. How it scores a cut, and how it breaks a tie among
+  those cuts, are only tested.
+- The rival only chooses moves that are allowed.
+- Planting a garden always finishes, and never crashes. No action of yours or the rival's crashes.
 - In a match, each race counts once, for its winner, from its winning step. You go first in the odd
-  races, and the rival in the even ones. The match is won just when someone has N wins, and the next
-  is to the same N, from 0–0. Outside a match, you always go first.
-- Resuming from the record of any play gives the same garden, rival, match, race, last grown hedge
-  and steps to take back. A record resumes only if each of its moves is allowed, and replaying it
-  never panics. A save's text reads back as the record that it was made from.
-- A file that's found at the start is only read, until the screen opens.
+  races, and the rival in the even ones. The match is won just when someone has N wins. The next
+  match starts at 0–0, with the same N. Outside a match, you always go first.
+- Stopping and resuming changes nothing, so long as FILE holds the latest record of your play. That
+  record reads back from its text, and replaying it gives the same garden, rival, match, race, last
+  grown hedge and steps to take back. Getting it into FILE and out again is only tested.
+- A record resumes only if each of its moves is allowed, and replaying it never crashes.
+- Resuming or refusing FILE only reads it, and a new save is made only if FILE is taken to be
+  missing. That an existing FILE, even a damaged one, is never taken to be missing is only tested.
 
-Apart from those about the file, the proofs stop at `App`, in app.stet. They say nothing about keys,
-time, the screen or when the file is written. They rest on a few one-line definitions, such as
-`Edge.joins`, `Maze.is_hedge`, `Match.race_number`, `row_of` and `column_of`, and don't cover
+The proofs say nothing about keys, time or the screen. They rest on a few one-line definitions, such
+as `Edge.joins`, `Maze.is_hedge`, `Match.race_number`, `row_of` and `column_of`, and don't cover
 running out of memory.
 
 ## What's only tested
@@ -149,11 +150,11 @@ running out of memory.
 - That Space's step is toward your nearest statue.
 - That a garden's number gives the same garden in every version, and that statues are spread out.
 - Where the rival walks, how it scores a cut, its pace, and that its races come to an end. Also that
-  the cut that it previews is the one proposed for the temper that you chose.
+  the cut that it previews is the one that it chose, with the temper that you asked for.
 - What the screen and the rules say about a match, and about `R`.
 - That the file gets each change before the screen does, that it stays whole through a kill, a power
   cut or a failing disk, and the warning. A whole match is also stopped and resumed at every move.
-- Which files and options are refused, and how.
+- Which files and options are refused, and how, and that a damaged file isn't replaced by a new save.
 - The command line, and putting the terminal back.
 
 ## The files in src/
