@@ -41,3 +41,45 @@ proved with these three slips in saving.stet:
 - A file resumes without its match.
 
 The program makes none of these slips. README.md now gives those jobs as only tested.
+
+## 2027-01-08, at d46e2cb
+**No bug found.** This review looked where the one above didn't, again on the built program.
+
+- **Exact ages, and the rival's choices.** 90 whole races against both tempers, 52 of them won, with
+  each passage's age read from its shade in full color. A separate model agreed with the closing
+  passage, the order of the shades, the distances and the dots in 20,000 previews. It also agreed
+  with the rival's steps, and with all 1,118 of its cuts, including how it broke ties.
+- **The cursor.** The arrows reached every hedge in one maze from each of those races. Tab went
+  around just the cuts that matter on 276 turns, and rightly said that there were none on 185.
+- **Races that might never end.** 1,500 races, in five ways of playing, such as standing still, or
+  waiting near the last statue. The longest took 28 turns.
+- **Colors, as they're sent.** Nine settings of the terminal, including NO_COLOR and no TERM. On 16
+  colors, the faintest statue, gardener, dot or weed in 20 gardens has 4.6 to 1 in xterm's palette.
+  In VGA's, only the oldest weeds would fall short, at 2.8. With 256 colors or more, no such mark in
+  30 gardens is fainter than before the colors were mended.
+- **Keys and time.** Eight turns sent at once give the same screen and moves as when they're typed,
+  in 30 gardens. The rival keeps its pace under stray keys. Also held keys, CR LF, the keypad's Enter
+  and bad UTF-8.
+- **The shell.** Ctrl-Z during the rival's preview, `bg`, a resize while it's stopped, and closing
+  the terminal. Memory stays under 4 MB over 200 races. README.md's picture is what tmux shows.
+- **Saves.** Ten from the version before `R` resume as they were. Names of 255 bytes work, a file
+  keeps its mode, and 40 kills left no stray file behind. Of the 1,584 ways to flip one bit of a
+  match's save, all are refused but six, which each make another legal save.
+
+Not tried: a file or folder that the player may not write, since the review ran as root.
+
+### For the owner to decide
+None of these breaks a written rule. The three questions above are still open.
+
+1. **Your statues are fainter on 256 colors than on 16.** Start `--garden 0` with
+   TERM=xterm-256color and no COLORTERM. Your statue at (5,0) and your dot at (4,0) have a contrast
+   of 2.4 to 1, where 16 colors give 7.5. That's the statue that the ticket on fading was about. It
+   had 1.9 here before. Should 3 to 1 hold on 256 colors too?
+2. **A doubled Enter costs a turn.** Start `--garden 7 --match 2`, and press Enter twice, 30 ms
+   apart. That gives up three steps and cuts (1,0)-(1,1), too fast to read the preview. Neither `u`
+   nor, in a match, `R` takes it back. A held Enter does so turn after turn. Should a cut have to be
+   on the screen for a moment before Enter makes it?
+3. **A paste that never ends locks the keyboard.** Send the bytes that begin a paste, `ESC [200~`,
+   and not those that end it. No key works after that, even Ctrl-C, and it was still so 15 seconds
+   later. Another paste frees it, and SIGTERM ends it. It isn't counted as a bug, since it takes a
+   terminal that loses the end of a paste. Is that worth a time limit?
