@@ -112,6 +112,7 @@ pub fn Picture.marks(self) -> List<Run> {
 }
 
 pub fn Picture.status(self) -> Str { @text.lines()[20].trim() }
+pub fn Picture.warns(self) -> Bool { @text.lines()[0].ends_with("Not being saved") }
 
 // What a match has at the top of the sidebar, as one line.
 pub fn standing(text: Str) -> Text {

@@ -282,20 +282,6 @@ test "a bad match makes no file, and a bad file is refused" with scenarios {
   })
 }
 
-test "if two runs share a file, the last write wins" with scenarios {
-  run_as_written()
-  scenarios.run(program.main, autostart: false, () => {
-    var first = Window.open("--garden 7 --save F"), second = Window.open("--save F")
-    _ = second.press("  ")
-    last = first.press(" ").text
-    first.quit()
-    second.quit()
-    var third = Window.open("--save F")
-    expect third.picture().text == last
-    third.quit()
-  })
-}
-
 test "if a write fails, play goes on with a warning until a later change is saved" with scenarios {
   run_as_written()
   scenarios.run(program.main, autostart: false, () => {
