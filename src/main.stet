@@ -12,6 +12,9 @@ import ./rival { Temper }
 import ./saving { Damage, SaveFile }
 import ./view
 
+// Every write takes its turn with other runs, and is shown what it would replace.
+claim never uses files except [files.read, io.update]
+
 // A race through a maze where every gap you cut makes another passage close.
 data Options {
   garden: u64?,     // play this garden, and not a random one

@@ -115,3 +115,60 @@ test "a link into a folder that doesn't exist is refused" {
   expect SaveFile.resume("F") is none
   expect SaveFile.create("F", App.new(7, :cunning)) fails io.Error { .. }
 }
+
+type Runner = Int where 0 <= it <= 1
+
+// Which of a write's changes to the disk fails. The last few are past its end.
+type Fault = Int where 0 <= it <= 11
+
+// What can happen to a file that two runs have open. `put_back` restores one of its earlier
+// versions, and `respace` leaves the same save in other bytes.
+type Event =
+  | play(Runner, is_forward: Bool, Fault?)
+  | reopen(Runner)
+  | overwrite(List<u8>)
+  | put_back(u8)
+  | respace
+  | remove
+
+test "whatever happens to the file, a run replaces just what it last read or put there" (
+  events: [Event; 30],
+) {
+  start = App.new(7, :cunning)
+  var runs = List.filled(2, (start, SaveFile.create("F", start)))
+  var versions: List<List<u8>> = [io.read("F")]
+  var last_seen = List.filled(2, io.read("F"))
+  for event in events {
+    before: List<u8>? = if io.exists("F") { io.read("F") } else { none }
+    if before is some(contents) { versions.push_unique(contents) }
+    match event {
+      :play(runner, is_forward, fault) => {
+        edit run = runs[runner]
+        earlier = run.0.progress()
+        if is_forward { run.0.follow_way() } else { run.0.take_back() }
+        if run.0.progress() == earlier { continue }
+        if fault is some(change) { Fs.failing_changes = [change] }
+        run.1.keep(run.0)
+        Fs.failing_changes = []
+
+        latest = json.encode(Save { first_garden: 7, progress: run.0.progress() }).into_bytes()
+        if before is not none and before != last_seen[runner] {
+          expect Fs.files.get("F") == before and run.1.has_failed
+        } else if Fs.files.get("F") == latest {
+          expect fault is not none or not run.1.has_failed
+          last_seen[runner] = latest
+        } else {
+          expect fault is not none and run.1.has_failed and Fs.files.get("F") == before
+        }
+      }
+      :reopen(runner) => {
+        runs[runner] = (SaveFile.resume("F") catch Damage(_) { none }) else continue
+        last_seen[runner] = io.read("F")
+      }
+      :overwrite(contents) => Fs.write_file("F", contents)
+      :put_back(choice) => Fs.write_file("F", versions[choice % versions.size])
+      :respace => Fs.write_file("F", concat([before else continue, "\n"]))
+      :remove => io.remove("F")
+    }
+  }
+}

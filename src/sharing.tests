@@ -1,4 +1,5 @@
 // The whole program, while other runs and other programs change its file.
+import sim
 import server/scenarios { read_file, remove_file, set_disk_fault, write_file }
 import ./main as program
 import ./screens { rivals_turn, square_at, standing, turns }
@@ -62,5 +63,42 @@ test "a write that landed but wasn't synced isn't taken for someone else's" with
     window = Window.open("--save F")
     expect window.picture().squares_marked("@") == [square_at(0, 2)]
     window.quit()
+  })
+}
+
+test "of two changes at the same instant, one is saved and the other is warned" with scenarios {
+  scenarios.run(program.main, autostart: false, () => {
+    var down = Window.open("--garden 7 --save F"), right = Window.open("--save F")
+    if each(false, true) { remove_file("F") }
+    sim.set_max_delay(20ms)
+    simulate(only: [], () => {
+      down.process.type_text("s")
+      right.process.type_text("d")
+      scenarios.wait(5s)
+    })
+
+    saved = [down.picture(), right.picture()].filter(seen => not seen.warns())
+    var resumed = Window.open("--save F")
+    expect saved == [resumed.picture()] and resumed.picture().text.contains("2 steps left")
+    for window in [down, right, resumed] { window.process.signal(:kill) }
+  })
+}
+
+test "of two runs that begin a file at the same instant, one resumes the other's" with scenarios {
+  scenarios.run(program.main, autostart: false, () => {
+    sim.set_max_delay(20ms)
+    var windows = simulate(only: [], () => {
+      started = List.filled_by(2, _ => Window.start("--save F"))
+      scenarios.wait(5s)
+      started
+    })
+
+    // Each run chose a random garden of its own.
+    windows.push(Window.open("--save F"))
+    saved = windows[2].picture()
+    for edit window in windows {
+      expect window.picture().text == saved.text
+      window.quit()
+    }
   })
 }

@@ -12,10 +12,14 @@ const save_time = 30ms
 // `pane` is a terminal emulator, which has been given the first `shown` bytes of the output.
 pub type Window { pub process: HostProcess, pane: Pane, shown: Size = 0 }
 
-pub fn Window.open(arguments: Str) -> Window {
+pub fn Window.start(arguments: Str) -> Window {
   process = scenarios.start_command(arguments, has_terminal: true)
   process.resize(80, 22)
-  var window = Window { process, pane: Pane.new(80, 22, 0) }
+  Window { process, pane: Pane.new(80, 22, 0) }
+}
+
+pub fn Window.open(arguments: Str) -> Window {
+  var window = Window.start(arguments)
   expect window.wait(save_time).text.contains("The Hedge Grows Back")
   window
 }
