@@ -31,6 +31,7 @@
 16. A race that's started again keeps nothing of the earlier try: the same moves give the same race
     as they would have the first time.
 17. `R` never changes the garden's number or the rival's temper.
+18. A run never overwrites a save that it hasn't seen.
 
 ## Other rules
 - Any inner hedge can be cut, wherever the gardener stands.
@@ -66,4 +67,8 @@
   that exists. Resuming, aiming and quitting don't, even after a write has failed. So a file that can
   be read but not written resumes, and the warning comes with the first change.
 - If a write lands but the disk fails to sync it, the file has the new save and the warning shows.
+- FILE is compared byte for byte. Another run's save counts as a change even if it has the very move
+  that this run was about to write.
+- If two runs begin one FILE at the same instant, one makes it, and the other treats it like any FILE
+  that exists.
 - FILE has to be an ordinary file, or a link to one. A pipe or a device is refused.

@@ -88,7 +88,12 @@ afresh.
   rules forbid is refused with exit code 1. No refusal changes it.
 - If a later write fails, play goes on, and FILE keeps its last good save. The top line says "Not
   being saved" until a later change is saved.
-- If two runs share FILE, the last write wins, and neither run is told.
+- A run replaces FILE only if it holds just what that run last read or put there, and makes it anew
+  if it's missing. Anything else is left alone, which counts as a failed write. So you can open a
+  second window, but the first to make a change is saved, and the other is warned when it makes one.
+- Runs on one machine take turns to write, by a hidden lock file beside FILE. A write fails if it has
+  waited 2 seconds for its turn. Other programs, and runs on other machines, don't take turns, so what
+  they put in FILE in the very instant of a write can still be lost.
 
 ## What's proved
 These hold whoever goes first, and in resumed play too.

@@ -54,7 +54,11 @@ fn begin_or_resume(options: Options, path: Path) -> Sitting {
 
   (state, file) = SaveFile.resume(path) else {
     fresh = begin(options)
-    return Sitting { state: fresh, file: SaveFile.create(path, fresh) }
+    created = SaveFile.create(path, fresh) catch io.Error { reason: :changed, .. } { none }
+    if created is not none { return Sitting { state: fresh, file: created } }
+
+    // Another run has just made it.
+    SaveFile.resume(path) else fail io.error(path, :changed)
   }
 
   if options.garden is some(garden) and garden != file.first_garden() {

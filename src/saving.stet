@@ -25,19 +25,31 @@ fn Save.has_possible_score(self) -> Bool {
   before_match == 0 or before_match >= contest.goal
 }
 
-// `latest` is what it last read or tried to write.
-pub type SaveFile { path: Path, latest: Save, pub readonly has_failed: Bool = false }
+// Runs take turns to write. One that's suspended during its turn mustn't freeze the others.
+const longest_wait_for_turn = 2s
 
+pub type SaveFile {
+  path: Path,
+  // The play that this run last read or tried to write.
+  latest: Save,
+  // What it last read or put there. There's more than one only while it can't tell whether a failed
+  // write landed.
+  seen: List<List<u8>> = [],
+  pub readonly has_failed: Bool = false,
+}
+
+// Fails with `changed` if something else makes the file first.
 pub fn SaveFile.create(path: Path, state: App) -> SaveFile {
   save = Save { first_garden: state.seed, progress: state.progress() }
-  io.save(path, json.encode(save)) catch e {
-    if io.stat(path) is none { fail e }
+  var file = SaveFile { path, latest: save }
+  file.write() catch e {
+    if e.reason == :changed or io.stat(path) is none { fail e }
 
-    // Only its last sync failed. The file was made, so it's too late to refuse.
-    return SaveFile { path, latest: save, has_failed: true }
+    // The file was made, so it's too late to refuse.
+    file.has_failed = true
   }
 
-  SaveFile { path, latest: save }
+  file
 }
 
 // Returns none if there's no such file.
@@ -52,7 +64,7 @@ pub fn SaveFile.resume(path: Path) -> (App, SaveFile)? {
   save = json.decode_saved<Save>(contents) catch _ { fail Damage.not_a_save }
   if not save.has_possible_score() { fail Damage.impossible_score }
   state = App.resume(save.progress) else fail Damage.forbidden_move
-  (state, SaveFile { path, latest: save })
+  (state, SaveFile { path, latest: save, seen: [contents] })
 }
 
 pub fn SaveFile.first_garden(self) -> u64 { @latest.first_garden }
@@ -64,5 +76,46 @@ pub fn SaveFile.keep(edit self, state: App) {
   if progress == @latest.progress { return }
   @latest.progress = progress
   @has_failed = false
-  io.save(@path, json.encode(@latest)) catch _ { @has_failed = true }
+  @write() catch _ { @has_failed = true }
+}
+
+// Fails with `changed` if the file holds anything but what this run last read or put there.
+fn SaveFile.write(edit self) {
+  contents = json.encode(@latest).into_bytes()
+  was_missing = @check() == :missing
+
+  // Another run may have written since that check. None can while this one has the turn.
+  io.update(@path, wait: longest_wait_for_turn, found => {
+    claim succeeds == (found is none or (found is some(there) and @seen.has(there)))
+
+    if found is some(there) and not @seen.has(there) { fail io.error(@path, :changed) }
+    contents
+  }) catch e {
+    if e.reason == :changed { fail e }
+
+    // It may have landed all the same. If the file can't tell us now, a later check will find out.
+    @seen.push(contents)
+    is_missing = (@check() == :missing) catch _ { false }
+    if was_missing and is_missing { _ = @seen.pop() }
+    fail e
+  }
+
+  @seen = [contents]
+}
+
+type Presence = missing | as_seen
+
+// Settles which of `seen` the file holds, and fails with `changed` if it holds something else.
+fn SaveFile.check(edit self) -> Presence {
+  found = io.stat(@path) else return :missing
+
+  // Something else may be a pipe, or too large to read.
+  if found.kind != :file or not @seen.any(contents => contents.size == found.size) {
+    fail io.error(@path, :changed)
+  }
+
+  contents = io.read(@path)
+  if not @seen.has(contents) { fail io.error(@path, :changed) }
+  @seen = [contents]
+  :as_seen
 }

@@ -89,6 +89,33 @@ test "a write that fails at any point leaves a whole save, and the next change c
   expect saved_progress() == state.progress() and not file.has_failed
 }
 
+test "a run knows its own failed write, even if it couldn't read the file just afterwards" {
+  var state = App.new(7, :cunning), file = SaveFile.create("F", state)
+  if each(false, true) { io.remove("F") }
+  working_calls = each(0..=60)
+  state.follow_way()
+  Fs.failing_calls = [working_calls] + List.filled(100, 0)
+  file.keep(state)
+  if working_calls == 60 { expect not file.has_failed }  // So no call was left out.
+
+  Fs.failing_calls = []
+  state.follow_way()
+  file.keep(state)
+  expect saved_progress() == state.progress() and not file.has_failed
+}
+
+test "making the same move as another run doesn't make its save this run's" {
+  var state = App.new(7, :cunning), first = SaveFile.create("F", state), second = copy first
+  state.follow_way()
+  first.keep(state)
+  saved = state.progress()
+  for _ in 0..2 {
+    second.keep(state)
+    expect second.has_failed and saved_progress() == saved
+    state.follow_way()
+  }
+}
+
 test "a power cut at any point in a write leaves a whole save" {
   var state = App.new(7, :cunning), file = SaveFile.create("F", state)
   before = state.progress()

@@ -2,7 +2,7 @@
 import sim
 import server/scenarios { read_file, remove_file, set_disk_fault, write_file }
 import ./main as program
-import ./screens { rivals_turn, square_at, standing, turns }
+import ./screens { Picture, rivals_turn, square_at, standing, turns }
 import ./sittings { Window }
 
 test "a forgotten window doesn't wipe out a match" with scenarios {
@@ -81,6 +81,45 @@ test "of two changes at the same instant, one is saved and the other is warned" 
     var resumed = Window.open("--save F")
     expect saved == [resumed.picture()] and resumed.picture().text.contains("2 steps left")
     for window in [down, right, resumed] { window.process.signal(:kill) }
+  })
+}
+
+// Returns its screen once that step has been shown.
+fn step_in_a_new_window() -> Picture {
+  var window = Window.open("--save F")
+  before = window.picture()
+  window.process.type_text(" ")
+  after = window.wait(3s)
+  expect after.squares_marked("@") != before.squares_marked("@")
+  window.process.signal(:kill)
+  after
+}
+
+test "a run that's suspended as it writes doesn't freeze another, or overwrite it" with scenarios {
+  run_as_written()
+  operation = each(1..=40)
+  scenarios.run(program.main, autostart: false, () => {
+    var first = Window.open("--garden 7 --save F")
+    (_, meanwhile) = sim.pause_at_file_operation(
+      operation,
+      1m,
+      () => {
+        first.process.type_text("d")
+        scenarios.wait(10s)
+      },
+      _ => step_in_a_new_window(),
+    )
+
+    if operation == 40 { expect meanwhile is none }  // So no operation was left out.
+    last_saved = if meanwhile is some(second) and not second.warns() {
+      second
+    } else {
+      first.picture()
+    }
+
+    var resumed = Window.open("--save F")
+    expect resumed.picture().text == last_saved.text
+    for window in [first, resumed] { window.process.signal(:kill) }
   })
 }
 
