@@ -17,7 +17,10 @@ test "a forgotten window doesn't wipe out a match" with scenarios {
     expect read_file("F") == left
     expect stepped.squares_marked("@") == [square_at(0, 1)] and stepped.warns()
     for key in ["u", " ", "R"] { expect second.press(key).warns() }
-    second.quit()
+    second.process.type_text("q")
+    expect second.process.wait_for_exit(1s) == 1
+    expect second.process.stderr()
+      == "hedge: couldn't save the latest play to F: something else has changed it\n"
     expect read_file("F") == left
 
     var resumed = Window.open("--save F")
