@@ -1,8 +1,11 @@
 // Ends the whole program in each way, when its file may be behind its play.
 import io
-import server/scenarios { main_host, read_file }
+import json
+import server/scenarios { main_host, read_file, remove_file, set_disk_fault, write_file }
+import ./app { Progress }
 import ./main as program
-import ./screens { edge_at, figures, rivals_turn, square_at, turns }
+import ./saving { Save }
+import ./screens { Screen, edge_at, figures, rivals_turn, square_at, turns }
 import ./sittings { Window }
 
 // The exit status if play has been saved, and if it hasn't.
@@ -29,7 +32,7 @@ fn move_folder(from: Path, to: Path) {
 }
 
 fn three_turns_with_the_folder_away() -> Window {
-  scenarios.write_file("D/other", "")
+  write_file("D/other", "")
   var window = Window.open("--garden 7 --save D/F")
   move_folder("D", "away")
   expect window.press(turns([0; 3]) + rivals_turn).warns()
@@ -95,9 +98,90 @@ test "if the last write didn't fail, or there was none, ending writes nothing" w
     Window.open("--garden 7 --save F").quit()
     var window = Window.open("--save F")
     _ = window.press(each("", " "))
-    if each(false, true) { scenarios.remove_file("F") } else { scenarios.write_file("F", "hello") }
+    if each(false, true) { remove_file("F") } else { write_file("F", "hello") }
     left = read_file("F")
     expect end(window, exit) == exit.if_saved and window.process.stderr() == ""
     expect read_file("F") == left
+  })
+}
+
+fn saved_progress() -> Progress? {
+  (json.decode_saved<Save>(try read_file("F")) catch _ { return none }).progress
+}
+
+table Play | keys: Str {
+  step     | " "
+  back     | "u"
+  turn     | "\r\r     "
+  again    | "R"
+}
+
+type Event = play(Play) | fill_disk | fail_last_sync | mend_disk | overwrite | remove
+
+test "whatever has gone wrong, it ends with its play in the file, or says that it isn't" (
+  events: [Event; 8],
+  exit: Exit,
+) with scenarios {
+  run_as_written()
+  scenarios.run(program.main, autostart: false, () => {
+    var window = Window.open("--garden 7 --save F"), unsaved = Screen.new(7)
+    var is_disk_working = true, is_overwritten = false
+    for event in events {
+      match event {
+        :play(play) => _ = (window.press(play.keys), unsaved.press(play.keys))
+        :fill_disk => set_disk_fault(:full, optional: true)
+        :fail_last_sync => set_disk_fault(:error_after(1), optional: true)
+        :mend_disk => set_disk_fault(:ok)
+        :overwrite => write_file("F", "hello")
+        :remove => remove_file("F")
+      }
+
+      if event is :fill_disk | :fail_last_sync | :mend_disk {
+        is_disk_working = event == :mend_disk
+      }
+
+      if event is :overwrite | :remove { is_overwritten = event == :overwrite }
+    }
+
+    had_failed = window.picture().warns()
+    before = read_file("F")
+    status = end(window, exit)
+    if window.process.stderr() == "" {
+      expect status == exit.if_saved
+      if had_failed { expect saved_progress() == unsaved.state.progress() }
+    } else {
+      expect status == exit.if_lost and had_failed and (is_overwritten or not is_disk_working)
+      expect window.process.stderr().starts_with("hedge: couldn't save the latest play to F: ")
+    }
+
+    if is_overwritten or not had_failed { expect read_file("F") == before }
+    if not had_failed and saved_progress() is some(saved) {
+      expect saved == unsaved.state.progress()
+    }
+  })
+}
+
+test "a signal at any moment of a write, even the last one, loses nothing that was shown"
+    with scenarios {
+  run_as_written()
+  key = each(" ", "q")
+  delay = 10ms * each(0..10)
+  scenarios.run(program.main, autostart: false, () => {
+    var window = Window.open("--garden 7 --save F")
+    set_disk_fault(:full)
+    expect window.press(" ").warns()
+    set_disk_fault(:slow(30ms))
+    window.process.type_text(key)
+    scenarios.wait(delay)
+
+    // Closing a terminal can send two.
+    for _ in 0..2 {
+      window.process.signal(:hup)
+      scenarios.wait(10ms)
+    }
+
+    expect window.process.wait_for_exit(4s) is not none and window.process.stderr() == ""
+    steps_shown = if window.process.terminal_output().contains("1 step left") { 2 } else { 1 }
+    expect saved_progress() is some(saved) and saved.moves.size >= steps_shown
   })
 }
