@@ -32,6 +32,8 @@
     as they would have the first time.
 17. `R` never changes the garden's number or the rival's temper.
 18. A run never overwrites a save that it hasn't seen.
+19. When I quit with `--save`, my latest play has been written to FILE, or I'm told that it couldn't
+    be.
 
 ## Other rules
 - Any inner hedge can be cut, wherever the gardener stands.
@@ -64,9 +66,10 @@
   score fits the number of gardens played. The rival's past moves have to be legal, but needn't be
   the ones that it would choose.
 - Only a step, a step taken back, a cut, a new race or an `R` that undoes a move writes to a file
-  that exists. Resuming, aiming and quitting don't, even after a write has failed. So a file that can
-  be read but not written resumes, and the warning comes with the first change.
-- If a write lands but the disk fails to sync it, the file has the new save and the warning shows.
+  that exists. Resuming and aiming don't, and ending does only if the last write failed. So a file
+  that can be read but not written resumes, and the warning comes with the first change.
+- If a write lands but the disk fails to sync it, the file has the new save, but the write counts as
+  failed.
 - FILE is compared byte for byte. Another run's save counts as a change even if it has the very move
   that this run was about to write.
 - If two runs begin one FILE at the same instant, one makes it, and the other treats it like any FILE

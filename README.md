@@ -88,6 +88,8 @@ afresh.
   rules forbid is refused with exit code 1. No refusal changes it.
 - If a later write fails, play goes on, and FILE keeps its last good save. The top line says "Not
   being saved" until a later change is saved.
+- If the last write failed, the program tries once more as it ends, whether by `q`, Ctrl-C, SIGTERM
+  or SIGHUP. If that fails too, a line on standard error says why, and `q` exits with 1.
 - A run replaces FILE only if it holds just what that run last read or put there, and makes it anew
   if it's missing. Anything else is left alone, which counts as a failed write. So you can open a
   second window, but the first to make a change is saved, and the other is warned when it makes one.

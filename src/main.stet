@@ -4,6 +4,7 @@
 import cli
 import io
 import screen_io { ScreenIo }
+import system { FsError }
 import terminal
 import extra/term_ui as ui
 import ./app { App }
@@ -73,14 +74,34 @@ fn begin_or_resume(options: Options, path: Path) -> Sitting {
 // Takes over the terminal, runs the view until it ends, and then puts the terminal back.
 fn run_on_screen(edit sitting: Sitting) -> ui.Ending {
   (ending, received) = terminal.full_screen(time_to_stop, screen => with ScreenIo = screen.io() {
-    ui.run(edit sitting, (edit draft, edit provider) => with ui.View = edit provider {
+    ended = ui.run(edit sitting, (edit draft, edit provider) => with ui.View = edit provider {
       view.show(edit draft.state, edit draft.file)
     })
+
+    // Signals are still caught here, so one more can't cut this write short.
+    if edit sitting.file is some(file) { as_cleanup(() => file.finish()) }
+    ended
   })
 
   // If a signal stopped the program, it exits by that signal once main has returned.
   if received is some(signal) { Signals.exit_with_signal(signal) }
   ending
+}
+
+// Returns the exit code.
+fn play(edit sitting: Sitting) -> u8 {
+  ending = run_on_screen(edit sitting) catch e {
+    return io.report(1, "hedge: can't use the terminal: {e}")
+  }
+
+  match ending {
+    :quit => 0
+    :interrupted => 130  // as a shell reports Ctrl-C
+  }
+}
+
+fn explanation(reason: FsError) -> LogLine {
+  if reason == :changed { "something else has changed it" } else { "{reason}" }
 }
 
 pub fn main() -> u8 {
@@ -98,12 +119,11 @@ pub fn main() -> u8 {
     Sitting { state: begin(options) }
   }
 
-  ending = run_on_screen(edit sitting) catch e {
-    return io.report(1, "hedge: can't use the terminal: {e}")
+  exit_code = play(edit sitting)
+  if options.save is some(name) and sitting.file?.failure is some(reason) {
+    Log.line("hedge: couldn't save the latest play to {name}: {explanation(reason)}")
+    if exit_code == 0 { return 1 }
   }
 
-  match ending {
-    :quit => 0
-    :interrupted => 130  // as a shell reports Ctrl-C
-  }
+  exit_code
 }

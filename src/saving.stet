@@ -1,6 +1,7 @@
 // The file that keeps play from one sitting to the next.
 import io
 import json { Json }
+import system { FsError }
 import ./app { App, Progress }
 
 // `first_garden` is the one that the file began in. The rival and a match's goal never change.
@@ -35,7 +36,8 @@ pub type SaveFile {
   // What it last read or put there. There's more than one only while it can't tell whether a failed
   // write landed.
   seen: List<List<u8>> = [],
-  pub readonly has_failed: Bool = false,
+  // Why the last write failed, if it did.
+  pub readonly failure: FsError? = none,
 }
 
 // Fails with `changed` if something else makes the file first.
@@ -46,7 +48,7 @@ pub fn SaveFile.create(path: Path, state: App) -> SaveFile {
     if e.reason == :changed or io.stat(path) is none { fail e }
 
     // The file was made, so it's too late to refuse.
-    file.has_failed = true
+    file.failure = e.reason
   }
 
   file
@@ -68,6 +70,7 @@ pub fn SaveFile.resume(path: Path) -> (App, SaveFile)? {
 }
 
 pub fn SaveFile.first_garden(self) -> u64 { @latest.first_garden }
+pub fn SaveFile.has_failed(self) -> Bool { @failure is not none }
 
 // Writes the file if play has changed, so it's safe to call on every pass of the view. After a
 // failure, it tries again at the next change.
@@ -75,8 +78,22 @@ pub fn SaveFile.keep(edit self, state: App) {
   progress = state.progress()
   if progress == @latest.progress { return }
   @latest.progress = progress
-  @has_failed = false
-  @write() catch _ { @has_failed = true }
+  @try_to_write()
+}
+
+// The last chance for play that a failed write left out.
+pub fn SaveFile.finish(edit self) {
+  claim if old @failure is none { SaveFile.write never called and @failure is none }
+  claim old @failure is none or @failure is not none or SaveFile.write returned _
+
+  if @has_failed() { @try_to_write() }
+}
+
+fn SaveFile.try_to_write(edit self) {
+  claim @failure is not none or SaveFile.write returned _
+
+  @failure = none
+  @write() catch e { @failure = e.reason }
 }
 
 // Fails with `changed` if the file holds anything but what this run last read or put there.

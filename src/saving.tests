@@ -81,12 +81,12 @@ test "a write that fails at any point leaves a whole save, and the next change c
   state.follow_way()
   Fs.failing_changes = [each(0..8)]
   file.keep(state)
-  expect saved_progress() == state.progress() or (file.has_failed and saved_progress() == before)
+  expect saved_progress() == state.progress() or (file.has_failed() and saved_progress() == before)
 
   Fs.failing_changes = []
   state.follow_way()
   file.keep(state)
-  expect saved_progress() == state.progress() and not file.has_failed
+  expect saved_progress() == state.progress() and not file.has_failed()
 }
 
 test "a run knows its own failed write, even if it couldn't read the file just afterwards" {
@@ -96,12 +96,12 @@ test "a run knows its own failed write, even if it couldn't read the file just a
   state.follow_way()
   Fs.failing_calls = [working_calls] + List.filled(100, 0)
   file.keep(state)
-  if working_calls == 60 { expect not file.has_failed }  // So no call was left out.
+  if working_calls == 60 { expect not file.has_failed() }  // So no call was left out.
 
   Fs.failing_calls = []
   state.follow_way()
   file.keep(state)
-  expect saved_progress() == state.progress() and not file.has_failed
+  expect saved_progress() == state.progress() and not file.has_failed()
 }
 
 test "making the same move as another run doesn't make its save this run's" {
@@ -111,7 +111,7 @@ test "making the same move as another run doesn't make its save this run's" {
   saved = state.progress()
   for _ in 0..2 {
     second.keep(state)
-    expect second.has_failed and saved_progress() == saved
+    expect second.has_failed() and saved_progress() == saved
     state.follow_way()
   }
 }
@@ -123,7 +123,7 @@ test "a power cut at any point in a write leaves a whole save" {
   Disk.power_loss_after = each(0..8)
   file.keep(state)
   Disk.restart(each(0..10))
-  expect saved_progress() == state.progress() or (file.has_failed and saved_progress() == before)
+  expect saved_progress() == state.progress() or (file.has_failed() and saved_progress() == before)
 }
 
 test "a new file is refused only if it wasn't made" {
@@ -180,12 +180,12 @@ test "whatever happens to the file, a run replaces just what it last read or put
 
         latest = json.encode(Save { first_garden: 7, progress: run.0.progress() }).into_bytes()
         if before is not none and before != last_seen[runner] {
-          expect Fs.files.get("F") == before and run.1.has_failed
+          expect Fs.files.get("F") == before and run.1.has_failed()
         } else if Fs.files.get("F") == latest {
-          expect fault is not none or not run.1.has_failed
+          expect fault is not none or not run.1.has_failed()
           last_seen[runner] = latest
         } else {
-          expect fault is not none and run.1.has_failed and Fs.files.get("F") == before
+          expect fault is not none and run.1.has_failed() and Fs.files.get("F") == before
         }
       }
       :reopen(runner) => {

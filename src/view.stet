@@ -74,7 +74,7 @@ fn show_race(edit state: App, edit file: SaveFile?) {
   // With the longest garden number, the warning just fits.
   ui.row(gap: 1, () => {
     show_title(state)
-    if file?.has_failed == true { ui.label("Not being saved", style: warning) }
+    if file?.has_failed() == true { ui.label("Not being saved", style: warning) }
   })
 
   shown = state.preview()

@@ -15,6 +15,7 @@ fn Running.start(command: exec.Command) -> Running {
   options = exec.Start {
     input: :terminal,
     output: :terminal,
+    error: :terminal,
     rows: 22,
     columns: 80,
     input_permit: exec.any_input(),
@@ -49,12 +50,14 @@ fn Running.press(edit self, keys: Str, expected: Str) {
   @wait_for(expected)
 }
 
-fn Running.quit(self) {
+fn Running.quit(edit self, expected_code: Int = 0) {
   @send("q")
 
   // Read to the end, since it can't end while the terminal's buffer is full.
-  while @next_output() is not none {}
-  if not exec.wait_for_end(@child) is :exited(0) { panic("it didn't end cleanly") }
+  while @next_output() is some(output) { _ = @screen.push(output) }
+  if not (exec.wait_for_end(@child) is :exited(code) and code == expected_code) {
+    panic("it didn't exit with {expected_code}")
+  }
 }
 
 fn play_a_turn_each(program: system.Setting) {
@@ -84,8 +87,24 @@ fn save_while_the_folder_is_away(program: system.Setting) {
   resumed.quit()
 }
 
+fn quit_a_forgotten_window(program: system.Setting) {
+  var first = Running.start("{program} --garden 7 --save F")
+  first.wait_for("3 steps left")
+  var forgotten = Running.start("{program} --save F")
+  forgotten.wait_for("3 steps left")
+  first.press("  ", "1 step left")
+  first.quit()
+  saved = io.read("F")
+
+  forgotten.press(" ", "Not being saved")
+  forgotten.quit(expected_code: 1)
+  forgotten.wait_for("hedge: couldn't save the latest play to F: something else has changed it")
+  if io.read("F") != saved { panic("the save was overwritten") }
+}
+
 fn main() {
   program = Env.get("PROGRAM") else panic("PROGRAM isn't set")
   play_a_turn_each(program)
   save_while_the_folder_is_away(program)
+  quit_a_forgotten_window(program)
 }
