@@ -444,7 +444,7 @@ test "a larger window shows the same race" {
   expect screen.text().trim_end() == before.trim_end()
 }
 
-test "garden 0's statues, dots and weeds stand out on 16 colors" {
+test "garden 0's statues, dots and weeds stand out on 16 colors and on 256" {
   var screen = Screen.new(0)
   (mark, from, to) = each(
     ("▟", square_at(5, 0), square_at(5, 0)),
@@ -457,7 +457,7 @@ test "garden 0's statues, dots and weeds stand out on 16 colors" {
   seen = screen.picture()
   cell = seen.cells_between(from, to).first_where(half => half.text == mark)
     else panic("there's no {mark} there")
-  expect palettes.contrast(cell.style, :ansi16) >= 3.0
+  expect palettes.contrast(cell.style, each(:ansi16, :ansi256)) >= 3.0
 }
 
 test "q quits from every screen" {
