@@ -1,6 +1,6 @@
 import colors { ColorSupport }
 import ./game { Gardener }
-import ./palettes { contrast, luminance, sent }
+import ./palettes { color_palettes, contrast, luminance, sent }
 
 fn drawn(race: Game, shown: Preview?, regrown: Edge? = none) -> List<Text> {
   var frame = Frame.new((columns, rows))
@@ -55,8 +55,6 @@ test "an older passage is always darker, and has as many weeds or more" {
   expect [0, 30, 60, oldest_age].map(age => passage_mark(age).text) == ["  ", " ,", ",,", "░░"]
 }
 
-const color_palettes: List<ColorSupport> = [:ansi16, :ansi256, :true_color]
-
 test "on any terminal, an older passage is never lighter" {
   palette = each(color_palettes)
   shades = List.filled_by(oldest_age + 1, age => sent(passage_mark(age).style.background, palette))
@@ -75,14 +73,33 @@ test "on any terminal, the two gardeners have different colors" {
 
 const grounds: List<Color> = List.filled_by(oldest_age + 1, age => gravel(age)) + [loop_yellow]
 
-test "on 16 colors, every mark stands out on every ground" {
-  for age in 0..=oldest_age { palettes.expect_clear_on_16_colors(passage_mark(age)) }
+test "on any terminal with color, every mark stands out on every ground" {
+  for age in 0..=oldest_age { palettes.expect_clear(passage_mark(age)) }
   for side in Side.all {
-    palettes.expect_clear_on_16_colors(gardener_mark(side))
+    palettes.expect_clear(gardener_mark(side))
     for ground in grounds {
-      palettes.expect_clear_on_16_colors(statue_mark(side, ground))
-      palettes.expect_clear_on_16_colors(way_mark(side, ground))
+      palettes.expect_clear(statue_mark(side, ground))
+      palettes.expect_clear(way_mark(side, ground))
     }
+  }
+}
+
+// A mark is no fainter than it would be in these of the 16 colors.
+fn expect_no_fainter_on_16_colors(mark: Run, color: Color, background: Color) {
+  expect contrast(mark.style, :ansi16) >= contrast(Style { color, background }, :ansi16)
+}
+
+test "on 16 colors, no mark gets fainter" {
+  (side, color): (Side, Color) = each((:you, :blue), (:rival, :red))
+  expect_no_fainter_on_16_colors(gardener_mark(side), :numbered(15), color)
+  for ground in grounds {
+    background: Color = if sent(ground, :ansi16) == :numbered(8) { :white } else { ground }
+    expect_no_fainter_on_16_colors(statue_mark(side, ground), color, background)
+    expect_no_fainter_on_16_colors(way_mark(side, ground), color, background)
+  }
+
+  for age in 0..=oldest_age {
+    expect_no_fainter_on_16_colors(passage_mark(age), :black, gravel(age))
   }
 }
 

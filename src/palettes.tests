@@ -3,6 +3,8 @@
 import colors { ColorSupport }
 import extra/tui { Color, Run, Style }
 
+pub const color_palettes: List<ColorSupport> = [:ansi16, :ansi256, :true_color]
+
 const xterm_colors: [Int; 16] = [
   0x000000, 0xcd0000, 0x00cd00, 0xcdcd00, 0x0000ee, 0xcd00cd, 0x00cdcd, 0xe5e5e5,
   0x7f7f7f, 0xff0000, 0x00ff00, 0xffff00, 0x5c5cff, 0xff00ff, 0x00ffff, 0xffffff,
@@ -47,10 +49,13 @@ pub fn contrast(style: Style, palette: ColorSupport) -> F64 {
 
 // Many terminals, including xterm, show bold text in the bright form of its color. Others don't, so
 // a mark has to stand out either way.
-pub fn expect_clear_on_16_colors(mark: Run) {
-  expect contrast(mark.style, :ansi16) >= 3.0
-  if mark.style.bold and sent(mark.style.color, :ansi16) is :numbered(n) and n < 8 {
-    expect contrast(Style { ..mark.style, color: :numbered(n + 8) }, :ansi16) >= 3.0
+pub fn expect_clear(mark: Run) {
+  expect not mark.style.dim
+  for palette in color_palettes {
+    expect contrast(mark.style, palette) >= 3.0
+    if mark.style.bold and sent(mark.style.color, palette) is :numbered(n) and n < 8 {
+      expect contrast(Style { ..mark.style, color: :numbered(n + 8) }, palette) >= 3.0
+    }
   }
 }
 

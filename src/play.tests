@@ -138,7 +138,7 @@ fn check_and_press(edit screen: Screen, key: Str) {
   expect_loop(seen, race)
   expect_distances(seen, race, after)
   expect_verdict(seen, race)
-  for mark in seen.marks() { palettes.expect_clear_on_16_colors(mark) }
+  for mark in seen.marks() { palettes.expect_clear(mark) }
 
   _ = screen.press(key)
   if cursor(seen) is not none and key == if race.turn == :you { "\r" } else { " " } {

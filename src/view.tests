@@ -1,3 +1,4 @@
+import extra/tui { Run }
 import ./game { Gardener }
 import ./grid { Edge }
 import ./model
@@ -458,6 +459,17 @@ test "garden 0's statues, dots and weeds stand out on 16 colors and on 256" {
   cell = seen.cells_between(from, to).first_where(half => half.text == mark)
     else panic("there's no {mark} there")
   expect palettes.contrast(cell.style, each(:ansi16, :ansi256)) >= 3.0
+}
+
+// A dialog dims all that's behind it, by as much as the terminal chooses.
+test "the marks behind the open rules keep colors that stand out" {
+  var screen = Screen.new(0)
+  screen.session.resize((200, 50))
+  marks = screen.picture_after("?").marks()
+  expect marks.any(mark => mark.text == "▟")
+  for mark in marks {
+    palettes.expect_clear(Run { ..mark, style: Style { ..mark.style, dim: false } })
+  }
 }
 
 test "q quits from every screen" {
