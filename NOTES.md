@@ -5,6 +5,9 @@
   where it would let you drop a race that you're losing, or wipe out one that has counted. Rule 12
   forbids both. So in a match `R` works only while you're taking the race's first turn, when it takes
   back no more than `u` could. At any other time it does nothing, and the last line doesn't offer it.
+- Does rule 8 cover the garden behind the open rules? It keeps its colors there, but is dimmed like
+  all that's behind the rules, and each terminal chooses by how much. That's left as it is, since the
+  race waits meanwhile.
 
 ## Rules that must always hold
 1. There's exactly one route between any two squares, so nobody is ever sealed in.
@@ -16,7 +19,7 @@
 5. Only I can collect my statues, by walking onto them, and the first to collect them all wins.
 6. The race starts level: my rival's half of the garden is mine, turned around.
 7. Taking back a step never undoes a cut or gains me a step.
-8. On 16 colors, no statue, gardener, dot or weed has a contrast under 3 to 1.
+8. On 16 colors, 256 or full color, no statue, gardener, dot or weed has a contrast under 3 to 1.
 9. The cunning rival never leaves me a win on my next turn that one of its cuts could have stopped.
 10. Wherever the cut that the rival would choose by distances alone is safe, it makes that cut.
 11. Stopping and resuming changes nothing: the same moves give the same races and score as in one

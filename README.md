@@ -16,8 +16,9 @@ its cuts sometimes lengthen yours. The usual `cunning` one also tries to slow yo
 stop you from winning on your next turn, it makes such a cut, even if that lengthens its own way.
 
 The window needs 80 columns and 22 rows. The ages of passages show best with 256 colors or more.
-With 16, every statue, gardener, dot and weed has a contrast of at least 3 to 1 with its background.
-That's the WCAG ratio in xterm's usual palette, so a terminal with another palette may give less.
+With 16, 256 or full color, every statue, gardener, dot and weed has a contrast of at least 3 to 1
+with its background. That's the WCAG ratio in xterm's usual palette, so a terminal may give less with
+another palette, or as it dims the garden behind the rules.
 
 This is the last example after Space three times and Tab, without its colors:
 
@@ -151,8 +152,8 @@ running out of memory.
   back and compared with the race and a plain model: the hedges, shading, pieces, dots and score,
   and the preview's cursor, loop, closing passage, distances and colors. The cut then has to do
   what that screen showed.
-- The colors, as 16, 256 and full color show them. On 16 colors, the contrast of each statue,
-  gardener, dot and weed is measured on every ground, and on each of those screens.
+- The colors, as 16, 256 and full color show them. In each, the contrast of each statue, gardener,
+  dot and weed is measured on every ground, and on each of those screens.
 - Where the arrows take the cursor, and the order in which Tab goes through the cuts.
 - That Space's step is toward your nearest statue.
 - That a garden's number gives the same garden in every version, and that statues are spread out.

@@ -39,9 +39,9 @@ pub const regrown_mark = Run {
 }
 
 // On 16 colors, these are dark blue and dark red. Magenta would be too faint for a dot, since xterm
-// brightens bold text.
+// brightens bold text. With much more green, 256 colors would round the blue to a faint one.
 table ink(side: Side) -> Color {
-  :you   => :rgb(10, 60, 190)
+  :you   => :rgb(10, 45, 190)
   :rival => :rgb(150, 10, 75)
 }
 
