@@ -113,6 +113,9 @@ pub fn Picture.marks(self) -> List<Run> {
 
 pub fn Picture.status(self) -> Str { @text.lines()[20].trim() }
 pub fn Picture.warns(self) -> Bool { @text.lines()[0].ends_with("Not being saved") }
+pub fn Picture.without_status(self) -> List<List<Run>> { @cells[..20] + @cells[21..] }
+
+pub const race_stands = "In a match, every race is played to its end, and its result stands."
 
 // What a match has at the top of the sidebar, as one line.
 pub fn standing(text: Str) -> Text {

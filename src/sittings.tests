@@ -233,12 +233,15 @@ test "R starts a resumed race again, but resuming doesn't let it undo a match's 
   is_match = each(false, true)
   scenarios.run(program.main, autostart: false, () => {
     var window = Window.open(if is_match { match_command } else { "--garden 7 --save F" })
-    start = (window.picture(), read_file("F"))
-    played = (window.press(turns([1]) + rivals_turn), read_file("F"))
+    start = (window.picture().without_status(), read_file("F"))
+    played = (window.press(turns([1]) + rivals_turn).without_status(), read_file("F"))
     window.quit()
 
     window = Window.open("--save F")
-    expect (window.press("R"), read_file("F")) == if is_match { played } else { start }
+    again = window.press("R")
+    expect (again.without_status(), read_file("F")) == if is_match { played } else { start }
+    expect again.status()
+      == if is_match { screens.race_stands } else { "Your turn: 3 steps left, and then a cut." }
     window.quit()
   })
 }

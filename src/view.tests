@@ -4,7 +4,7 @@ import ./grid { Edge }
 import ./model
 import ./palettes
 import ./rival { Temper }
-import ./screens { Screen, edge_at, figures, rivals_turn, square_at, standing, turns }
+import ./screens { Screen, edge_at, figures, race_stands, rivals_turn, square_at, standing, turns }
 
 const right = "\x1b[C"
 
@@ -337,10 +337,48 @@ test "after a match's first cut, R gets nobody out of a race or its result" {
   _ = screen.press("   ")
   for key in "\r{first_race}n{second_race}".chars {
     before = screen.picture_after("{key}")
-    expect screen.picture_after("R") == before
+    refused = screen.picture_after("R")
+    expect refused.without_status() == before.without_status()
+    expect refused.status() == race_stands and before.status() != race_stands
   }
 
   expect screen.text().contains("Your rival won the match 0–2.")
+}
+
+test "R says why it can't start a match's race again, and doesn't hold up the rival" {
+  var screen = Screen.new(7, :cunning, Match.new(2))
+  screen.session.resize((80, 22))
+  start = screen.picture()
+  expect screen.picture_after(" R") == start
+  lost = screen.picture_after(turns([0; 10]) + rivals_turn + "R")
+  expect lost.status() == race_stands and standing(lost.text).contains("You 0, Rival 1")
+  expect screen.picture_after("n").status() == "Your rival is walking."
+
+  for _ in 0..6 { _ = screen.wait(250ms) }
+  refused = screen.picture_after("R")
+  expect refused.status() == race_stands and screen.wait(999ms) == refused.text
+  expect screen.wait(1ms).contains("Your turn: 3 steps left")
+  expect screen.state.race.maze.passages.last() == edge_at((7, 2), (7, 3))
+}
+
+test "R's message leaves the preview as it was, and goes with Tab or u" {
+  var screen = Screen.new(7, :cunning, Match.new(2))
+  aiming = screen.picture_after(turns([0]) + rivals_turn + "\r")
+  refused = screen.picture_after("R")
+  expect refused.status() == race_stands and refused.without_status() == aiming.without_status()
+  expect screen.picture_after("\t").status() != race_stands
+  expect screen.picture_after("R").status() == race_stands
+  expect screen.picture_after("u").status() == "Your turn: 3 steps left, and then a cut."
+}
+
+test "in a match too, R does nothing under the rules or in too small a window" {
+  var screen = Screen.new(7, :cunning, Match.new(2))
+  before = screen.picture_after(turns([0]) + rivals_turn)
+  expect screen.picture_after("?R?") == before
+  screen.session.resize((79, 22))
+  _ = screen.press("R")
+  screen.session.resize((80, 24))
+  expect screen.picture() == before
 }
 
 test "the last line offers R once a race is over, but not in a match" {
