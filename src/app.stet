@@ -12,7 +12,7 @@ import ./rival { Temper }
 pub type Phase = walking | aiming | watching | over
 
 // Why the player's last action did nothing.
-pub type Refusal = blocked | no_cut_matters
+pub type Refusal = blocked | no_cut_matters | race_stands
 
 // All that it takes to pick up play again. It has the latest race's moves and not its position, so
 // it can only describe a position that the rules allow.
@@ -81,6 +81,10 @@ pub type App {
   // started again.
   claim every method except [start_next_race, start_again] {
     if (old @race).winner() is not none { identical(@race, old @race) }
+  }
+  // A refusal's message never outlasts a move of either gardener or of the cursor.
+  claim every pub method {
+    if @refusal is not none { identical(@race, old @race) and @aim == old @aim }
   }
   claim every method except [start_next_race] { @seed == old @seed and @contest == old @contest }
   claim every method {
@@ -385,11 +389,11 @@ pub fn App.start_again(edit self) {
   claim never panics
 
   // It works in any single race, and in a match while the player takes the race's first turn. Then
-  // nothing is left of the earlier try.
+  // nothing is left of the earlier try. Otherwise it says why not, and nothing else changes.
   claim if @contest is none or (old @regrown is none and (old self).phase() is :walking | :aiming) {
     identical(self, App.new(old @seed, old @temper, old @contest))
   } else {
-    identical(self, old self)
+    identical(self, App { ..old self, refusal: :race_stands })
   }
 
   // It's no way out of a match's race. It never undoes a cut or a win, or touches the rival or its

@@ -7,7 +7,7 @@ import ./matches { Match }
 import ./model
 import ./palettes
 import ./rival { Temper }
-import ./screens { Picture, Screen, figures }
+import ./screens { Picture, Screen, figures, race_stands }
 
 // How each gardener is shown. Green is good news for the player, whoever makes the cut.
 table Looks | side: Side | tag: Str | gardener: Str | statue: Str | dot: Str | fewer: Color
@@ -173,6 +173,32 @@ test "after R, the same keys give the same screens as they would have the first 
   for choice in second_try {
     key = keys[choice % keys.size]
     expect again.picture_after(key) == fresh.picture_after(key)
+  }
+}
+
+test "wherever a match forbids R, it says so until something moves, and changes nothing else" (
+  seed: u64,
+  contest: Match,
+  actions: [(u8, Bool); 25],
+) {
+  var refused = Screen.new(seed, :cunning, contest), plain = Screen.new(seed, :cunning, contest)
+  _ = (refused.press("\r\r"), plain.press("\r\r"))
+  for (choice, is_pause) in actions {
+    before = plain.picture()
+    told = refused.picture_after("R")
+    expect told.status() == race_stands and told.without_status() == before.without_status()
+
+    if is_pause {
+      _ = (refused.wait(10ms * choice), plain.wait(10ms * choice))
+    } else {
+      _ = (refused.press(keys[choice % keys.size]), plain.press(keys[choice % keys.size]))
+    }
+
+    (seen, expected) = (refused.picture(), plain.picture())
+    expect seen.without_status() == expected.without_status()
+    if seen.without_status() != before.without_status() {
+      expect seen.status() == expected.status()
+    }
   }
 }
 

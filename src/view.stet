@@ -49,6 +49,7 @@ table key_hints(phase: Phase, is_match_won: Bool, can_start_again: Bool) -> Str 
 table explanation(refusal: Refusal) -> Str {
   :blocked        => "There's a hedge in the way."
   :no_cut_matters => "No cut changes either distance this turn, but you still have to make one."
+  :race_stands    => "In a match, every race is played to its end, and its result stands."
 }
 
 pub fn show(edit state: App, edit file: SaveFile?) {
