@@ -1,10 +1,6 @@
 # Notes
 
 ## Open questions about the spec
-- Should `R` do more in a match? Its ticket says that it always works, but doesn't mention matches,
-  where it would let you drop a race that you're losing, or wipe out one that has counted. Rule 12
-  forbids both. So in a match `R` works only while you're taking the race's first turn, when it takes
-  back no more than `u` could. At any other time it does nothing, and the last line doesn't offer it.
 - Does rule 8 cover the garden behind the open rules? It keeps its colors there, but is dimmed like
   all that's behind the rules, and each terminal chooses by how much. That's left as it is, since the
   race waits meanwhile.
@@ -61,6 +57,10 @@
   own way, or among all cuts if none is safe. The gentle rival always chooses among all cuts.
 - The rival previews its cut for a moment before it makes it. Of cuts that suit it equally, it takes
   the first in reading order, so those tend to be along the top of the garden.
+- In a match, `R` works only while you take the race's first turn, so never in a race that the rival
+  starts. Otherwise it only puts a message on the status line, and the last line doesn't offer it.
+- A message goes at an arrow or its letter, Space, Enter, `u` or Backspace, at a Tab while you aim,
+  when a race starts, and when the rival steps, aims or cuts.
 - The race waits while the rules are open or the window is too small.
 - A finished race keeps its number on the screen until `n`. A match's final score gives your wins
   first, whoever won. A window that's too small shows neither the race nor the match.

@@ -72,7 +72,7 @@ next, in the next garden. The top of the sidebar has N, the wins and the race's 
 the first cut, who goes first. Once the match is won, `n` starts a new one, with you first.
 
 Each race of a match is played to its end, and its result stands. So there `R` works only until you
-cut or your rival moves, and after that it does nothing.
+cut or your rival moves, and after that it just says so on the status line.
 
 ## Saving
 `--save FILE` keeps your play, in a match or not. If FILE doesn't exist, it's made at once. Every

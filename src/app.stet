@@ -260,6 +260,7 @@ pub fn App.aim_at_next_that_matters(edit self) {
   if @phase() == :aiming and @aim is some(aim) {
     if aim.next_that_matters(@race) is some(next) {
       @aim = next
+      @refusal = none
     } else {
       @refusal = :no_cut_matters
     }
@@ -337,6 +338,7 @@ pub fn App.advance_rival(edit self) {
   }
 
   if @phase() != :watching { return }
+  @refusal = none
   if @aim is not none { return @make_cut() }
   match rival.next_move(@race, @temper) {
     :step(to) => {
@@ -406,5 +408,9 @@ pub fn App.start_again(edit self) {
   }
 
   proof replay.before_any_cut(@seed, goes_first(@contest), @moves)
-  if @can_start_again() { self = App.new(@seed, @temper, @contest) }
+  if @can_start_again() {
+    self = App.new(@seed, @temper, @contest)
+  } else {
+    @refusal = :race_stands
+  }
 }

@@ -342,7 +342,7 @@ test "after a match's first cut, R gets nobody out of a race or its result" {
     expect refused.status() == race_stands and before.status() != race_stands
   }
 
-  expect screen.text().contains("Your rival won the match 0–2.")
+  expect screen.press(" ").contains("Your rival won the match 0–2.")
 }
 
 test "R says why it can't start a match's race again, and doesn't hold up the rival" {
