@@ -61,6 +61,8 @@
   starts. Otherwise it only puts a message on the status line, and the last line doesn't offer it.
 - A message goes at an arrow or its letter, Space, Enter, `u` or Backspace, at a Tab while you aim,
   when a race starts, and when the rival steps, aims or cuts.
+- Enter cuts at once, however briefly the preview was shown. Fast keys do what slow keys do.
+- A paste is ignored until the terminal ends it, with no time limit.
 - The race waits while the rules are open or the window is too small.
 - A finished race keeps its number on the screen until `n`. A match's final score gives your wins
   first, whoever won. A window that's too small shows neither the race nor the match.
