@@ -118,7 +118,9 @@ These hold whoever goes first, and in resumed play too.
   do moves it or its cursor.
 - Outside a match, starting again always gives a new race in the same garden, against the same
   rival, with nothing left of the earlier try. In a match it does so only while you take the race's
-  first turn. There it never undoes a cut or a win, moves the rival or changes the score.
+  first turn. There it never undoes a cut or a win, moves the rival or changes the score. Where it's
+  forbidden, it gives the reason and changes nothing else.
+- The reason that an action was refused never outlasts a move of either gardener or of the cursor.
 - Skipping to a cut that changes either distance finds one whenever there is one.
 - Each race starts in the garden with its number. That garden is replaced only once the race is
   over, by the one with the next number, and the rival keeps its temper.
@@ -141,6 +143,10 @@ These hold whoever goes first, and in resumed play too.
 - A record resumes only if each of its moves is allowed, and replaying it never crashes.
 - Resuming or refusing FILE only reads it, and a new save is made only if FILE is taken to be
   missing. That an existing FILE, even a damaged one, is never taken to be missing is only tested.
+- Every write takes its turn with other runs, and goes ahead only if FILE is then missing, or holds
+  what the run remembers reading or putting there. That it remembers rightly is only tested.
+- The last try at saving writes nothing unless a write had failed, and that failure stands unless a
+  write succeeds. That each way of ending makes this try, and reports a failure, is only tested.
 
 The proofs say nothing about keys, time or the screen. They rest on a few one-line definitions, such
 as `Edge.joins`, `Maze.is_hedge`, `Match.race_number`, `row_of` and `column_of`, and don't cover
@@ -162,6 +168,7 @@ running out of memory.
 - What the screen and the rules say about a match, and about `R`.
 - That the file gets each change before the screen does, that it stays whole through a kill, a power
   cut or a failing disk, and the warning. A whole match is also stopped and resumed at every move.
+- That of two runs that write at one instant, one is saved and the other is warned.
 - Which files and options are refused, and how, and that a damaged file isn't replaced by a new save.
 - The command line, and putting the terminal back.
 
@@ -186,3 +193,5 @@ running out of memory.
 | palettes.tests | What a terminal with fewer colors shows, and its contrast |
 | play.tests | Every screen of a race, compared with the plain maze |
 | sittings.tests | The whole program, stopped and resumed on a simulated machine |
+| sharing.tests | The same, while other runs and programs change its file |
+| endings.tests | The same, ended in each way after a failed write |
