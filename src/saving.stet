@@ -98,6 +98,8 @@ fn SaveFile.try_to_write(edit self) {
 
 // Fails with `changed` if the file holds anything but what this run last read or put there.
 fn SaveFile.write(edit self) {
+  claim if succeeds { io.update returned _ }
+
   contents = json.encode(@latest).into_bytes()
   was_missing = @check() == :missing
 
