@@ -103,12 +103,12 @@ pub fn Picture.squares_marked(self, mark: Str) -> List<Square> {
   )
 }
 
-// Each cell of a statue, a gardener, a dot or a weed, anywhere on the screen. A comma in the
-// terminal's usual color is part of a sentence.
-pub fn Picture.marks(self) -> List<Run> {
-  @cells.flat_map(row => row.filter(cell => {
+// Each different cell of a statue, a gardener, a dot or a weed, anywhere on the screen. A comma in
+// the terminal's usual color is part of a sentence.
+pub fn Picture.marks(self) -> Set<Run> {
+  Set.of(@cells.flat_map(row => row.filter(cell => {
     "▟▙▜▛@&•◦░".contains(cell.text) or (cell.text == "," and cell.style.color != :usual)
-  }))
+  })))
 }
 
 pub fn Picture.status(self) -> Str { @text.lines()[20].trim() }
