@@ -1,11 +1,8 @@
 # Notes
 
-## Open questions about the spec
-- Does rule 8 cover the garden behind the open rules? It keeps its colors there, but is dimmed like
-  all that's behind the rules, and each terminal chooses by how much. That's left as it is, since the
-  race waits meanwhile.
-
 ## Rules that must always hold
+These hold in every race, whoever goes first, and whether it's new or resumed.
+
 1. There's exactly one route between any two squares, so nobody is ever sealed in.
 2. A cut opens the hedge that I chose and closes the oldest passage on the new loop. Nothing else in
    the maze changes.
@@ -16,56 +13,54 @@
 6. The race starts level: my rival's half of the garden is mine, turned around.
 7. Taking back a step never undoes a cut or gains me a step.
 8. On 16 colors, 256 or full color, no statue, gardener, dot or weed has a contrast under 3 to 1.
-9. The cunning rival never leaves me a win on my next turn that one of its cuts could have stopped.
-10. Wherever the cut that the rival would choose by distances alone is safe, it makes that cut.
-11. Stopping and resuming changes nothing: the same moves give the same races and score as in one
-    sitting. It never undoes a saved cut, or gains anyone a step.
-12. In a match, every race that's begun is played to its end before another begins, and counts once,
+   Behind the open rules, that applies to the colors before the terminal dims them.
+9. My rival makes the cut that's best by distances, but the cunning one chooses among the safe cuts
+   whenever there are any. A cut is safe if, after it, no walk of three steps or fewer collects all
+   of my remaining statues.
+10. In a match, every race that's begun is played to its end before another begins, and counts once,
     for its winner. We go first by turns.
-13. Every rule of a race still holds when the rival goes first, and in whatever a file resumes.
-14. With `--save`, each step, step taken back, cut, new race and race started again is in the file
-    before the screen shows it, or else the screen says that play isn't being saved. The file is
-    always a whole save.
-15. A refusal leaves the file as it was. Without `--save`, no file is read or written.
-16. A race that's started again keeps nothing of the earlier try: the same moves give the same race
-    as they would have the first time.
-17. `R` never changes the garden's number or the rival's temper.
-18. A run never overwrites a save that it hasn't seen.
-19. When I quit with `--save`, my latest play has been written to FILE, or I'm told that it couldn't
-    be.
+11. A race that's started again keeps its garden's number and the rival's temper, and nothing of the
+    earlier try: the same moves give the same race as they would have the first time.
+12. Stopping and resuming changes nothing: the same moves give the same races and score as in one
+    sitting. It never undoes a saved cut, or gains anyone a step.
+13. With `--save`, each step, step taken back, cut, new race and race started again is in FILE before
+    the screen shows it. Otherwise the screen says that play isn't being saved, and when I quit, my
+    latest play is written or I'm told that it couldn't be. FILE is always a whole save.
+14. A run never overwrites a save that it hasn't seen.
+15. A refusal leaves FILE as it was. Without `--save`, no file is read or written.
 
 ## Other rules
-- Any inner hedge can be cut, wherever the gardener stands.
-- A distance is to that gardener's own nearest statue.
+
+### A race
+- Any inner hedge can be cut, wherever the gardener stands. The outer wall can't.
 - The cut can't be skipped. You may walk fewer than three steps, or none, but only a cut ends a
   turn.
-- In a single race you go first, with a full turn.
 - You start at the top left. The last statue wins at once, with no cut and no reply.
-- No two passages are the same age. A new garden's ages are shuffled, with each passage next in age
-  to its opposite.
-- Gardeners don't block each other, and neither do their statues. The outer wall can't be cut.
+- No two passages are the same age, and a new garden's ages are shuffled.
+- Gardeners don't block each other, and neither do their statues.
 - Bumping into a hedge doesn't use up a step.
-- Taking back a step puts back any statue that it collected. The winning step can't be taken back.
-  If you stopped walking early, that choice is taken back first.
+- If you stopped walking early, that choice is taken back before any step.
+- After the garden with the last number comes garden 0.
+- The rival previews its cut for a moment before it makes it. Of cuts that suit it equally, it takes
+  the first in reading order, so those tend to be along the top of the garden.
+
+### The screen and the keys
 - On any terminal with color, the two gardeners' colors differ, and an older passage is never
   lighter than a younger one. In full color, each age has a shade of its own.
 - The oldest ground is lighter just behind a statue or a dot, so that they stand out.
 - A changed distance is green if it's good for you and red if it's bad, whoever makes the cut.
-- `n` goes on to the garden with the next number, against the same rival. After the last comes 0.
-- A rival's cut is safe if, after it, no walk of three steps or fewer collects all of your remaining
-  statues. The cunning rival chooses by distances among the safe cuts, even if they all lengthen its
-  own way, or among all cuts if none is safe. The gentle rival always chooses among all cuts.
-- The rival previews its cut for a moment before it makes it. Of cuts that suit it equally, it takes
-  the first in reading order, so those tend to be along the top of the garden.
-- In a match, `R` works only while you take the race's first turn, so never in a race that the rival
-  starts. Otherwise it only puts a message on the status line, and the last line doesn't offer it.
 - A message goes at an arrow or its letter, Space, Enter, `u` or Backspace, at a Tab while you aim,
   when a race starts, and when the rival steps, aims or cuts.
 - Enter cuts at once, however briefly the preview was shown. Fast keys do what slow keys do.
 - A paste is ignored until the terminal ends it, with no time limit.
-- The race waits while the rules are open or the window is too small.
+- The race waits while the rules are open or the window is too small. A window that's too small
+  shows neither the race nor the match.
+- In a match, the last line doesn't offer `R`, and it never works in a race that the rival starts.
 - A finished race keeps its number on the screen until `n`. A match's final score gives your wins
-  first, whoever won. A window that's too small shows neither the race nor the match.
+  first, whoever won.
+
+### Saving
+- FILE has to be an ordinary file, or a link to one. A pipe or a device is refused.
 - A file that began in a random garden also resumes with that garden's number as `--garden`.
 - A save is refused unless legal moves lead to its position from the start of its garden, and its
   score fits the number of gardens played. The rival's past moves have to be legal, but needn't be
@@ -79,4 +74,3 @@
   that this run was about to write.
 - If two runs begin one FILE at the same instant, one makes it, and the other treats it like any FILE
   that exists.
-- FILE has to be an ordinary file, or a link to one. A pipe or a device is refused.
