@@ -1,12 +1,11 @@
 // Ends the whole program in each way, when its file may be behind its play.
-import io
 import json
-import server/scenarios { main_host, read_file, remove_file, set_disk_fault, write_file }
+import server/scenarios { read_file, remove_file, set_disk_fault, write_file }
 import ./app { Progress }
+import ./machine { Window, move_folder }
 import ./main as program
 import ./saving { Save }
 import ./screens { Screen, edge_at, figures, rivals_turn, square_at, turns }
-import ./sittings { Window }
 
 // The exit status if play has been saved, and if it hasn't.
 table Exit | if_saved: Int | if_lost: Int {
@@ -25,10 +24,6 @@ fn end(window: Window, exit: Exit) -> Int? {
   }
 
   window.process.wait_for_exit(4s)
-}
-
-fn move_folder(from: Path, to: Path) {
-  main_host().run_function(() => io.rename(from, to) catch e { panic("{e}") })
 }
 
 fn three_turns_with_the_folder_away() -> Window {

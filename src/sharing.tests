@@ -1,9 +1,9 @@
 // The whole program, while other runs and other programs change its file.
 import sim
 import server/scenarios { read_file, remove_file, set_disk_fault, write_file }
+import ./machine { Window }
 import ./main as program
 import ./screens { Picture, rivals_turn, square_at, standing, turns }
-import ./sittings { Window }
 
 test "a forgotten window doesn't wipe out a match" with scenarios {
   run_as_written()
