@@ -48,6 +48,9 @@ pub fn Window.quit(self) {
   expect @process.wait_for_exit(1s) == 0
 }
 
-pub fn move_folder(from: Path, to: Path) {
-  main_host().run_function(() => io.rename(from, to) catch e { panic("{e}") })
+// Does something to the machine's files, as another program would.
+pub fn on_disk(action: fn() fails io.Error) {
+  main_host().run_function(() => action() catch e { panic("{e}") })
 }
+
+pub fn move_folder(from: Path, to: Path) { on_disk(() => io.rename(from, to)) }

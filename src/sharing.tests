@@ -1,9 +1,23 @@
 // The whole program, while other runs and other programs change its file.
+import file_details
+import io
 import sim
+import system { FileKind }
 import server/scenarios { read_file, remove_file, set_disk_fault, write_file }
-import ./machine { Window }
+import ./machine { Window, move_folder, on_disk }
 import ./main as program
 import ./screens { Picture, rivals_turn, square_at, standing, turns }
+
+const one_step_down =
+  `{"first_garden":7,"progress":{"garden":7,"temper":"cunning","moves":[{"step":11}]}}`
+
+// Quits a run whose file, `name`, something else has changed.
+fn quit_unsaved(window: Window, name: Str) {
+  window.process.type_text("q")
+  expect window.process.wait_for_exit(1s) == 1
+  expect window.process.stderr()
+    == "hedge: couldn't save the latest play to {name}: something else has changed it\n"
+}
 
 test "a forgotten window doesn't wipe out a match" with scenarios {
   run_as_written()
@@ -17,10 +31,7 @@ test "a forgotten window doesn't wipe out a match" with scenarios {
     expect read_file("F") == left
     expect stepped.squares_marked("@") == [square_at(0, 1)] and stepped.warns()
     for key in ["u", " ", "R"] { expect second.press(key).warns() }
-    second.process.type_text("q")
-    expect second.process.wait_for_exit(1s) == 1
-    expect second.process.stderr()
-      == "hedge: couldn't save the latest play to F: something else has changed it\n"
+    quit_unsaved(second, "F")
     expect read_file("F") == left
 
     var resumed = Window.open("--save F")
@@ -49,6 +60,79 @@ test "another file is left alone, and saving goes on once the save is back or go
     expect window.picture().squares_marked("@") == [square_at(0, 2)]
     expect window.picture().text.contains("1 step left")
     window.quit()
+  })
+}
+
+test "a folder or a pipe in the file's place is left alone, and doesn't hold up play"
+    with scenarios {
+  run_as_written()
+  kind: FileKind = each(:folder, :pipe)
+  scenarios.run(program.main, autostart: false, () => {
+    var window = Window.open("--garden 7 --save F")
+    remove_file("F")
+    on_disk(() => {
+      if kind == :folder { io.make_folders("F") } else { file_details.make_pipe("F", 0o600) }
+    })
+
+    stepped = window.press(" ")
+    expect stepped.squares_marked("@") == [square_at(0, 1)] and stepped.warns()
+    quit_unsaved(window, "F")
+    on_disk(() => { expect io.stat("F")?.kind == kind })
+  })
+}
+
+test "a run that saves through a link shares the file, and keeps the link" with scenarios {
+  run_as_written()
+  scenarios.run(program.main, autostart: false, () => {
+    var direct = Window.open("--garden 7 --save F")
+    on_disk(() => file_details.make_symlink("F", "L"))
+    var linked = Window.open("--save L")
+    down = linked.press(" ")
+    expect down.squares_marked("@") == [square_at(0, 1)] and not down.warns()
+    right = direct.press("d")
+    expect right.squares_marked("@") == [square_at(1, 0)] and right.warns()
+
+    linked.quit()
+    quit_unsaved(direct, "F")
+    on_disk(() => { expect file_details.link_target("L") == "F".bytes })
+    expect read_file("F") == one_step_down
+  })
+}
+
+test "a file that's deleted is made again by the next change, and no sooner" with scenarios {
+  run_as_written()
+  scenarios.run(program.main, autostart: false, () => {
+    var window = Window.open("--garden 7 --save F")
+    remove_file("F")
+    for key in ["R", "\r", "\t", "u"] {
+      expect not window.press(key).warns() and read_file("F") is none
+    }
+
+    expect not window.press(" ").warns() and read_file("F") == one_step_down
+    window.quit()
+  })
+}
+
+test "a write that never landed doesn't make another run's same save this run's" with scenarios {
+  run_as_written()
+  scenarios.run(program.main, autostart: false, () => {
+    on_disk(() => io.make_folders("D"))
+    var first = Window.open("--garden 7 --save D/F"), second = Window.open("--save D/F")
+    move_folder("D", "away")
+    expect second.press(" ").warns()
+    move_folder("away", "D")
+    expect not first.press(" ").warns()
+    left = read_file("D/F")
+
+    stepped = second.press(" ")
+    expect stepped.squares_marked("@") == [square_at(0, 2)] and stepped.warns()
+    quit_unsaved(second, "D/F")
+    first.quit()
+    expect read_file("D/F") == left
+
+    var resumed = Window.open("--save D/F")
+    expect resumed.picture().squares_marked("@") == [square_at(0, 1)]
+    resumed.quit()
   })
 }
 

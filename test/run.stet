@@ -3,6 +3,7 @@
 // It plays one turn each, and saves on a real disk. Whole races and screens are tested in
 // src/view.tests, and resuming in src/sittings.tests.
 import exec
+import file_details
 import io
 import system
 import tasks
@@ -102,9 +103,23 @@ fn quit_a_forgotten_window(program: system.Setting) {
   if io.read("F") != saved { panic("the save was overwritten") }
 }
 
+// On a real disk, reading a pipe that nothing writes to would never end.
+fn step_with_a_pipe_for_a_file(program: system.Setting) {
+  var game = Running.start("{program} --garden 7 --save P")
+  game.wait_for("3 steps left")
+  io.remove("P")
+  file_details.make_pipe("P", 0o600)
+
+  game.press(" ", "Not being saved")
+  game.quit(expected_code: 1)
+  game.wait_for("hedge: couldn't save the latest play to P: something else has changed it")
+  if io.stat("P")?.kind != :pipe { panic("the pipe was replaced") }
+}
+
 fn main() {
   program = Env.get("PROGRAM") else panic("PROGRAM isn't set")
   play_a_turn_each(program)
   save_while_the_folder_is_away(program)
   quit_a_forgotten_window(program)
+  step_with_a_pipe_for_a_file(program)
 }
