@@ -29,13 +29,15 @@ fn Save.has_possible_score(self) -> Bool {
 // Runs take turns to write. One that's suspended during its turn mustn't freeze the others.
 const longest_wait_for_turn = 2s
 
+type Contents = List<u8>
+
 pub type SaveFile {
   path: Path,
   // The play that this run last read or tried to write.
   latest: Save,
   // What it last read or put there. There's more than one only while it can't tell whether a failed
   // write landed.
-  seen: List<List<u8>> = [],
+  seen: List<Contents> = [],
   // Why the last write failed, if it did.
   pub readonly failure: FsError? = none,
 }
@@ -101,40 +103,62 @@ fn SaveFile.write(edit self) {
   claim if succeeds { io.update returned _ }
 
   contents = json.encode(@latest).into_bytes()
-  was_missing = @check() == :missing
 
-  // Another run may have written since that check. None can while this one has the turn.
+  // Looking first keeps `update` from reading a pipe, and settles whether a failed write landed.
+  before = read_if_seen(@path, @seen)
+  was_missing = before is none
+  if take before is some(there) { @seen = [there] }
+
+  // Another run may have written since that look. None can while this one has the turn.
   io.update(@path, wait: longest_wait_for_turn, found => {
     claim succeeds == (found is none or (found is some(there) and @seen.has(there)))
 
-    if found is some(there) and not @seen.has(there) { fail io.error(@path, :changed) }
+    if found is some(there) { refuse_unless_seen(@path, @seen, there) }
     contents
   }) catch e {
-    if e.reason == :changed { fail e }
+    if e.reason != :changed {
+      @seen = seen_after_failure(@path, @seen, contents, was_missing)
+    }
 
-    // It may have landed all the same. If the file can't tell us now, a later check will find out.
-    @seen.push(contents)
-    is_missing = (@check() == :missing) catch _ { false }
-    if was_missing and is_missing { _ = @seen.pop() }
     fail e
   }
 
   @seen = [contents]
 }
 
-type Presence = missing | as_seen
+// What the file may hold of this run's after its write of `tried` has failed, since such a write
+// can land all the same.
+fn seen_after_failure(
+  path: Path,
+  take seen: List<Contents>,
+  take tried: Contents,
+  was_missing: Bool,
+) -> List<Contents> {
+  old_or_new = seen + [tried]
 
-// Settles which of `seen` the file holds, and fails with `changed` if it holds something else.
-fn SaveFile.check(edit self) -> Presence {
-  found = io.stat(@path) else return :missing
+  // If the file can't tell us now, the next write will find out.
+  found = read_if_seen(path, old_or_new) catch _ { return old_or_new }
+  if take found is some(there) { return [there] }
 
-  // Something else may be a pipe, or too large to read.
-  if found.kind != :file or not @seen.any(contents => contents.size == found.size) {
-    fail io.error(@path, :changed)
-  }
+  // With no file before or after, the write made none. If `tried` were remembered, another run's
+  // save of the same move would pass for this run's, and be overwritten.
+  if was_missing { seen } else { old_or_new }
+}
 
-  contents = io.read(@path)
-  if not @seen.has(contents) { fail io.error(@path, :changed) }
-  @seen = [contents]
-  :as_seen
+// Returns none if the file is missing, and fails with `changed` if it isn't one of `seen`.
+fn read_if_seen(path: Path, seen: [Contents]) -> Contents? {
+  if not is_safe_to_read(try io.stat(path), seen) { fail io.error(path, :changed) }
+  contents = io.read(path)
+  refuse_unless_seen(path, seen, contents)
+  contents
+}
+
+// Whatever has taken the file's place may be a pipe, which might never end, or too large to read.
+fn is_safe_to_read(found: io.Stat, seen: [Contents]) -> Bool {
+  found.kind == :file and seen.any(contents => contents.size == found.size)
+}
+
+// A run may replace only what it has seen, byte for byte.
+fn refuse_unless_seen(path: Path, seen: [Contents], found: [u8]) {
+  if not seen.has(found) { fail io.error(path, :changed) }
 }

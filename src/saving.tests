@@ -116,6 +116,21 @@ test "making the same move as another run doesn't make its save this run's" {
   }
 }
 
+test "only an ordinary file of a size that the run has seen is read before a write" {
+  Fs.write_file("F", sample)
+  found = io.stat("F") else panic("there's no file")
+  seen = [io.read("F")]
+  expect is_safe_to_read(found, seen)
+  expect not is_safe_to_read(io.Stat { ..found, kind: each(:folder, :pipe) }, seen)
+  expect not is_safe_to_read(io.Stat { ..found, size: found.size + 1 }, seen)
+}
+
+test "if the file has gone just after a failed write, the write may have gone with it" {
+  (before, tried) = (copy "before".bytes, copy "tried".bytes)
+  expect seen_after_failure("F", [before], tried, was_missing: false) == [before, tried]
+  expect seen_after_failure("F", [before], tried, was_missing: true) == [before]
+}
+
 test "a power cut at any point in a write leaves a whole save" {
   var state = App.new(7, :cunning), file = SaveFile.create("F", state)
   before = state.progress()
