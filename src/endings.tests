@@ -86,6 +86,17 @@ test "however it ends, it says so if play still can't be saved" with scenarios {
   })
 }
 
+test "with no terminal, it says that too, and still reports a failed write" with scenarios {
+  run_as_written()
+  scenarios.run(program.main, autostart: false, () => {
+    set_disk_fault(:error_after(1))
+    ended = scenarios.run_command("--save F")
+    [first, second] = ended.stderr.lines() else panic("it printed {ended.stderr}")
+    expect ended.exit_code == 1 and first.starts_with("hedge: can't use the terminal: ")
+    expect second.starts_with("hedge: couldn't save the latest play to F: ")
+  })
+}
+
 test "if the last write didn't fail, or there was none, ending writes nothing" with scenarios {
   run_as_written()
   exit = each(Exit.all)

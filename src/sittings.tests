@@ -249,6 +249,39 @@ test "a file keeps its gentle rival, and its random garden" with scenarios {
   })
 }
 
+test "a file that began in a random garden resumes with that number, and no other" with scenarios {
+  run_as_written()
+  scenarios.run(program.main, autostart: false, () => {
+    var window = Window.open("--save F")
+    left = window.press(" ")
+    window.quit()
+    garden = left.text.cut_text("garden ").1?.cut(',').0.to_u64() else panic("there's no title")
+
+    window = Window.open("--garden {garden} --save F")
+    expect window.picture() == left
+    window.quit()
+    expect_refusal("--garden {garden + 1} --save F", 2, "--garden")
+  })
+}
+
+test "a match that has gone past the last garden resumes by the one it began in" with scenarios {
+  run_as_written()
+  command = "--garden 18446744073709551615 --match 2 --save F"
+  scenarios.run(program.main, autostart: false, () => {
+    var window = Window.open(command)
+    expect window.press(turns([0; 13]) + rivals_turn).status().ends_with("and wins.")
+    _ = window.press("n")
+    window.quit()
+
+    window = Window.open(command)
+    resumed = window.picture().text
+    expect resumed.contains("garden 0,")
+    expect standing(resumed) == "First to 2 wins: You 0, Rival 1 / Race 2: your rival goes first"
+    window.quit()
+    expect_refusal("--garden 0 --save F", 2, "--garden")
+  })
+}
+
 test "a bad match makes no file, and a bad file is refused" with scenarios {
   run_as_written()
   scenarios.run(program.main, autostart: false, () => {
