@@ -53,22 +53,32 @@ fn begin_or_resume(options: Options, path: Path) -> Sitting {
   claim before SaveFile.create(made, _) { SaveFile.resume(made) returned none }
   claim never uses files except [files.read, SaveFile.create]
 
-  (state, file) = SaveFile.resume(path) else {
-    fresh = begin(options)
-    created = SaveFile.create(path, fresh) catch io.Error { reason: :changed, .. } { none }
-    if created is not none { return Sitting { state: fresh, file: created } }
+  if resume(options, path) is some(resumed) { return resumed }
+  if begin_in_new_file(options, path) is some(begun) { return begun }
 
-    // Another run has just made it.
-    SaveFile.resume(path) else fail io.error(path, :changed)
-  }
+  // Another run has just made the file, so it's treated like any that exists.
+  resume(options, path) else fail io.error(path, :changed)
+}
 
-  if options.garden is some(garden) and garden != file.first_garden() {
-    fail DifferentOption.garden
-  }
-
-  if options.rival is some(temper) and temper != state.temper { fail DifferentOption.rival }
-  if options.goal is some(goal) and goal != state.contest?.goal { fail DifferentOption.goal }
+// Returns none if something else makes the file first.
+fn begin_in_new_file(options: Options, path: Path) -> Sitting? {
+  state = begin(options)
+  file = SaveFile.create(path, state) catch io.Error { reason: :changed, .. } { return none }
   Sitting { state, file }
+}
+
+// Returns none if there's no such file.
+fn resume(options: Options, path: Path) -> Sitting? {
+  (state, file) = try SaveFile.resume(path)
+  if different_option(options, state, file.first_garden()) is some(option) { fail option }
+  Sitting { state, file }
+}
+
+fn different_option(options: Options, resumed: App, first_garden: u64) -> DifferentOption? {
+  if options.garden is some(garden) and garden != first_garden { return :garden }
+  if options.rival is some(temper) and temper != resumed.temper { return :rival }
+  if options.goal is some(goal) and goal != resumed.contest?.goal { return :goal }
+  none
 }
 
 // Takes over the terminal, runs the view until it ends, and then puts the terminal back.
