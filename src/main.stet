@@ -81,33 +81,38 @@ fn different_option(options: Options, resumed: App, first_garden: u64) -> Differ
   none
 }
 
-// Takes over the terminal, runs the view until it ends, and then puts the terminal back.
-fn run_on_screen(edit sitting: Sitting) -> ui.Ending {
+// Takes over the terminal and plays. However play ends, this tries a failed write once more, puts
+// the terminal back, says if play is still unsaved, and returns the exit code.
+fn play(take sitting: Sitting, file_name: cli.File?) -> u8 {
   (ending, received) = terminal.full_screen(time_to_stop, screen => with ScreenIo = screen.io() {
-    ended = ui.run(edit sitting, (edit draft, edit provider) => with ui.View = edit provider {
-      view.show(edit draft.state, edit draft.file)
+    ended: ui.Ending? = ui.run(edit sitting, (edit draft, edit provider) => {
+      with ui.View = edit provider { view.show(edit draft.state, edit draft.file) }
     })
 
     // Signals are still caught here, so one more can't cut this write short.
     if edit sitting.file is some(file) { as_cleanup(() => file.finish()) }
     ended
-  })
+  }) catch e {
+    Log.line("hedge: can't use the terminal: {e}")
+    (none, none)
+  }
 
   // If a signal stopped the program, it exits by that signal once main has returned.
   if received is some(signal) { Signals.exit_with_signal(signal) }
-  ending
+
+  failure = sitting.file?.failure
+  if file_name is some(name) and failure is some(reason) {
+    Log.line("hedge: couldn't save the latest play to {name}: {explanation(reason)}")
+  }
+
+  exit_code(ending, is_unsaved: failure is not none)
 }
 
-// Returns the exit code.
-fn play(edit sitting: Sitting) -> u8 {
-  ending = run_on_screen(edit sitting) catch e {
-    return io.report(1, "hedge: can't use the terminal: {e}")
-  }
-
-  match ending {
-    :quit => 0
-    :interrupted => 130  // as a shell reports Ctrl-C
-  }
+table exit_code(ending: ui.Ending?, is_unsaved: Bool) -> u8 {
+  some(:quit)        | false => 0
+  some(:quit)        | true  => 1
+  some(:interrupted) | _     => 130  // as a shell reports Ctrl-C
+  none               | _     => 1    // The terminal couldn't be used.
 }
 
 fn explanation(reason: FsError) -> LogLine {
@@ -116,7 +121,7 @@ fn explanation(reason: FsError) -> LogLine {
 
 pub fn main() -> u8 {
   options = cli.read<Options>("hedge") catch e { return cli.report(e) }
-  var sitting = if options.save is some(name) {
+  sitting = if options.save is some(name) {
     begin_or_resume(options, name.path()) catch e {
       return match e {
         DifferentOption(differing) =>
@@ -129,11 +134,5 @@ pub fn main() -> u8 {
     Sitting { state: begin(options) }
   }
 
-  exit_code = play(edit sitting)
-  if options.save is some(name) and sitting.file?.failure is some(reason) {
-    Log.line("hedge: couldn't save the latest play to {name}: {explanation(reason)}")
-    if exit_code == 0 { return 1 }
-  }
-
-  exit_code
+  play(sitting, options.save)
 }
