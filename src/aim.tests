@@ -22,8 +22,8 @@ test "going up or down, the cursor comes back to its column after a row with no 
   expect aside.moved(maze, :up) == aim
 }
 
-test "the arrows reach every hedge, and nothing else" (seed: u64) {
-  maze = Game.new(seed).maze
+test "the arrows reach every hedge, and nothing else" (garden: u64) {
+  maze = Game.new(garden).maze
   var reached = Set<Edge>(), waiting: List<Aim> = [Aim.nearest(maze, grid.block_of(0))]
   while waiting.pop() is some(aim) {
     if reached.has(aim.hedge) { continue }

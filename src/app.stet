@@ -19,7 +19,8 @@ pub type Refusal = blocked | no_cut_matters | race_stands
 pub data Progress { garden: u64, temper: Temper, contest: Match?, moves: List<Move> }
 
 pub type App {
-  pub readonly seed: u64,
+  // The garden's number, which decides its maze and its statues.
+  pub readonly garden: u64,
   pub readonly temper: Temper,
   // The match that this race is part of, if any.
   pub readonly contest: Match? = none,
@@ -41,7 +42,7 @@ pub type App {
   claim every i in 1..@earlier.size { @earlier[i].is_step_from(@earlier[i - 1]) }
   claim if @earlier.last() is some(before) { @race.is_step_from(before) }
   // The moves lead from the start of the garden to this very race.
-  claim replay.leads_to(@seed, goes_first(@contest), @moves, @race, @earlier, @regrown)
+  claim replay.leads_to(@garden, goes_first(@contest), @moves, @race, @earlier, @regrown)
   // The cursor is always on a cut that's allowed.
   claim if @aim is some(aim) { @race.winner() is none and @race.maze.is_hedge(aim.hedge) }
   // The cunning rival never aims at a cut that leaves the player a win that it could have stopped.
@@ -86,18 +87,20 @@ pub type App {
   claim every pub method {
     if @refusal is not none { identical(@race, old @race) and @aim == old @aim }
   }
-  claim every method except [start_next_race] { @seed == old @seed and @contest == old @contest }
+  claim every method except [start_next_race] {
+    @garden == old @garden and @contest == old @contest
+  }
   claim every method {
     @temper == old @temper and @contest?.goal == (old @contest)?.goal
   }
 
-pub fn App.new(seed: u64, temper: Temper, contest: Match? = none) -> App {
+pub fn App.new(garden: u64, temper: Temper, contest: Match? = none) -> App {
   claim terminates
   claim never panics
-  claim result.seed == seed and result.temper == temper and result.contest == contest
-  claim identical(result.race, Game.new(seed, goes_first(contest)))
+  claim result.garden == garden and result.temper == temper and result.contest == contest
+  claim identical(result.race, Game.new(garden, goes_first(contest)))
 
-  App { seed, temper, contest, race: Game.new(seed, goes_first(contest)) }
+  App { garden, temper, contest, race: Game.new(garden, goes_first(contest)) }
 }
 
 fn goes_first(contest: Match?) -> Side {
@@ -107,7 +110,7 @@ fn goes_first(contest: Match?) -> Side {
 }
 
 pub fn App.progress(self) -> Progress {
-  Progress { garden: @seed, temper: @temper, contest: @contest, moves: @moves }
+  Progress { garden: @garden, temper: @temper, contest: @contest, moves: @moves }
 }
 
 // Plays the moves again. Returns none if one of them isn't allowed.
@@ -151,13 +154,13 @@ pub fn App.resume(progress: Progress) -> App? {
 
   has_to_cut = race.turn == :you and race.steps_left == 0 and race.winner() is none
   aim: Aim? = if has_to_cut { first_aim(race) } else { none }
-  App { seed: garden, temper, contest, race, moves, earlier, aim, regrown }
+  App { garden, temper, contest, race, moves, earlier, aim, regrown }
 }
 
 // Whenever play stops, all of it comes back, apart from the cursor, a refusal and the open rules.
 pub proof fn resuming_changes_nothing(app: App) {
   claim App.resume(app.progress()) is some(resumed)
-    and resumed.seed == app.seed
+    and resumed.garden == app.garden
     and resumed.temper == app.temper
     and resumed.contest == app.contest
     and identical(resumed.race, app.race)
@@ -355,7 +358,7 @@ pub fn App.start_next_race(edit self) {
   // A race that's still on can't be lost this way.
   claim if (old self).phase() != :over { identical(self, old self) }
   claim if (old self).phase() == :over {
-    @seed == old @seed +% 1 and identical(@race, Game.new(@seed, goes_first(@contest)))
+    @garden == old @garden +% 1 and identical(@race, Game.new(@garden, goes_first(@contest)))
   }
 
   // The finished race counts once, for its winner, and the other gardener goes first. If it won the
@@ -377,7 +380,7 @@ pub fn App.start_next_race(edit self) {
   }
 
   if @phase() != :over { return }
-  self = App.new(@seed +% 1, @temper, @contest?.after(@race))
+  self = App.new(@garden +% 1, @temper, @contest?.after(@race))
 }
 
 // In a match, every race is played to its end, so only steps that could be taken back may be
@@ -393,7 +396,7 @@ pub fn App.start_again(edit self) {
   // It works in any single race, and in a match while the player takes the race's first turn. Then
   // nothing is left of the earlier try. Otherwise it says why not, and nothing else changes.
   claim if @contest is none or (old @regrown is none and (old self).phase() is :walking | :aiming) {
-    identical(self, App.new(old @seed, old @temper, old @contest))
+    identical(self, App.new(old @garden, old @temper, old @contest))
   } else {
     identical(self, App { ..old self, refusal: :race_stands })
   }
@@ -407,9 +410,9 @@ pub fn App.start_again(edit self) {
       and (identical(@race, old @race) or identical(@race, (old @earlier + [old @race])[0]))
   }
 
-  proof replay.before_any_cut(@seed, goes_first(@contest), @moves)
+  proof replay.before_any_cut(@garden, goes_first(@contest), @moves)
   if @can_start_again() {
-    self = App.new(@seed, @temper, @contest)
+    self = App.new(@garden, @temper, @contest)
   } else {
     @refusal = :race_stands
   }

@@ -6,7 +6,7 @@ import ./model
 fn with_statues(take statues: List<Square>) -> App {
   you = Gardener { square: 0, statues }
   race = Game.on(Maze.comb(), you, Gardener { square: 98, statues: [88] })
-  App { seed: 7, temper: :cunning, race }
+  App { garden: 7, temper: :cunning, race }
 }
 
 test "the third step leads on to choosing a cut" {
@@ -73,8 +73,8 @@ test "the rival walks, shows its cut and makes it, and none of that can be taken
 }
 
 // The hedge that the rival means to cut, once the player has made a first cut without walking.
-fn first_reply(seed: u64, temper: Temper) -> Edge {
-  var app = App.new(seed, temper)
+fn first_reply(garden: u64, temper: Temper) -> Edge {
+  var app = App.new(garden, temper)
   app.confirm()
   app.confirm()
   for _ in 0..4 { app.advance_rival() }
@@ -85,22 +85,22 @@ fn first_reply(seed: u64, temper: Temper) -> Edge {
 
 test "the rival plays with the temper that was chosen" {
   // In many gardens both tempers choose the same cut, which shows nothing.
-  seeds: List<u64> = [1, 2, 3, 4, 5, 6, 7]
-  expect seeds.count(seed => first_reply(seed, :gentle) != first_reply(seed, :cunning)) > 0
+  gardens: List<u64> = [1, 2, 3, 4, 5, 6, 7]
+  expect gardens.count(garden => first_reply(garden, :gentle) != first_reply(garden, :cunning)) > 0
 }
 
 test "a new race starts only once this one is won" {
   var app = with_statues([3])
   app.start_next_race()
   for _ in 0..3 { app.follow_way() }
-  expect app.seed == 7 and app.phase() == :over and app.preview() is none
+  expect app.garden == 7 and app.phase() == :over and app.preview() is none
   app.start_next_race()
-  expect app.seed == 8 and app.phase() == :walking
+  expect app.garden == 8 and app.phase() == :walking
 }
 
-test "the rival opens a match's second race with a full turn, in the usual garden" (seed: u64) {
-  var app = App.new(seed, :cunning, Match { goal: 2, your_wins: 1, rival_wins: 0 })
-  usual = Game.new(seed)
+test "the rival opens a match's second race with a full turn, in the usual garden" (garden: u64) {
+  var app = App.new(garden, :cunning, Match { goal: 2, your_wins: 1, rival_wins: 0 })
+  usual = Game.new(garden)
   expect app.race.maze.passages == usual.maze.passages
   expect app.race.you == usual.you and app.race.rival == usual.rival
   for steps_left in [3, 2, 1, 0, 0] {
@@ -125,11 +125,11 @@ fn perform(edit app: App, action: Action) {
 }
 
 test "whatever the player does, the maze changes only as it was previewed" (
-  seed: u64,
+  garden: u64,
   contest: Match?,
   actions: [Action; 80],
 ) {
-  var app = App.new(seed, :cunning, contest)
+  var app = App.new(garden, :cunning, contest)
   for action in actions {
     before = app.race
     shown = app.preview()
@@ -153,12 +153,12 @@ fn position(race: Game) -> (List<Edge>, Gardener, Gardener, Side, Size) {
 }
 
 test "whatever has been done, resuming brings back all of it but the cursor" (
-  seed: u64,
+  garden: u64,
   temper: Temper,
   contest: Match?,
   actions: [Action; 80],
 ) {
-  var app = App.new(seed, temper, contest)
+  var app = App.new(garden, temper, contest)
   for action in actions {
     perform(edit app, action)
     resumed = App.resume(app.progress()) else panic("its own moves were refused")

@@ -60,7 +60,7 @@ pub spec fn Game.is_cut_from(self, before: Game) -> Bool {
 }
 
 // You start at the top left, and your rival at the bottom right.
-pub fn Game.new(seed: u64, first: Side = :you) -> Game {
+pub fn Game.new(garden: u64, first: Side = :you) -> Game {
   claim result.turn == first and result.steps_left == 3
 
   // Your rival's half of the garden is yours, turned around.
@@ -89,7 +89,7 @@ pub fn Game.new(seed: u64, first: Side = :you) -> Game {
       and not result.rival.statues.has(statue)
   }
 
-  var rng = random.new(seed)
+  var rng = random.new(garden)
   maze = Maze.from_plan(planting.plan_passages(edit rng))
   statues = planting.place_statues(edit rng, 0)
   proof planting.pairs_are_symmetric(maze)

@@ -44,8 +44,8 @@ test "one gardener doesn't block the other" {
   expect game.step(1) and game.step(2)
 }
 
-test "a new race starts level" (seed: u64) {
-  game = Game.new(seed)
+test "a new race starts level" (garden: u64) {
+  game = Game.new(garden)
   expect game.you.statues.size == 5 and game.rival.statues.size == 5
   for i, statue in game.you.statues {
     yours = game.maze.route(game.you.square, statue)

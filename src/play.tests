@@ -153,21 +153,21 @@ fn check_and_press(edit screen: Screen, key: Str) {
 const keys: List<Text> = ["w", "a", "s", "d", "\t", "u", "\r", "\r", " ", " ", " "]
 
 test "whatever keys are pressed, the screen tells the truth" (
-  seed: u64,
+  garden: u64,
   contest: Match?,
   choices: [u8; 30],
 ) {
-  var screen = Screen.new(seed, :cunning, contest)
+  var screen = Screen.new(garden, :cunning, contest)
   for choice in choices { check_and_press(edit screen, keys[choice % keys.size]) }
 }
 
 test "after R, the same keys give the same screens as they would have the first time" (
-  seed: u64,
+  garden: u64,
   temper: Temper,
   first_try: [u8; 30],
   second_try: [u8; 20],
 ) {
-  var again = Screen.new(seed, temper), fresh = Screen.new(seed, temper)
+  var again = Screen.new(garden, temper), fresh = Screen.new(garden, temper)
   for choice in first_try { _ = again.press(keys[choice % keys.size]) }
   expect again.picture_after("R") == fresh.picture()
   for choice in second_try {
@@ -177,11 +177,11 @@ test "after R, the same keys give the same screens as they would have the first 
 }
 
 test "wherever a match forbids R, it says so until something moves, and changes nothing else" (
-  seed: u64,
+  garden: u64,
   contest: Match,
   actions: [(u8, Bool); 25],
 ) {
-  var refused = Screen.new(seed, :cunning, contest), plain = Screen.new(seed, :cunning, contest)
+  var refused = Screen.new(garden, :cunning, contest), plain = Screen.new(garden, :cunning, contest)
   _ = (refused.press("\r\r"), plain.press("\r\r"))
   for (choice, is_pause) in actions {
     before = plain.picture()

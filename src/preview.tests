@@ -18,8 +18,8 @@ test "one cut can be your shortcut and your rival's detour" {
   expect Preview.of(race, Edge { low: 5, high: 6 }) is none
 }
 
-test "previews match a plain model" (seed: u64, choices: [u8; 4]) {
-  var race = Game.new(seed)
+test "previews match a plain model" (garden: u64, choices: [u8; 4]) {
+  var race = Game.new(garden)
   for choice in choices {
     hedges = race.maze.hedges()
     hedge = hedges[choice % hedges.size]

@@ -3,8 +3,8 @@ import ./game { Side }
 import ./model
 
 // Plays both sides, and returns the winner and how many cuts were made.
-fn play_out(seed: u64, yours: Temper, theirs: Temper) -> (Side, Int) {
-  var race = Game.new(seed), cuts = 0
+fn play_out(garden: u64, yours: Temper, theirs: Temper) -> (Side, Int) {
+  var race = Game.new(garden), cuts = 0
   loop {
     if race.winner() is some(side) { return (side, cuts) }
     match next_move(race, if race.turn == :you { yours } else { theirs }) {
@@ -110,8 +110,8 @@ test "its moves are all allowed, and its races end" {
 
 test "cunning usually beats gentle, even when it goes second" {
   var wins = 0
-  for seed in 0..10 {
-    wins += Int(play_out(u64(seed), :gentle, :cunning).0 == :rival)
+  for garden in 0..10 {
+    wins += Int(play_out(u64(garden), :gentle, :cunning).0 == :rival)
   }
 
   expect wins >= 7

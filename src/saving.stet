@@ -44,7 +44,7 @@ pub type SaveFile {
 
 // Fails with `changed` if something else makes the file first.
 pub fn SaveFile.create(path: Path, state: App) -> SaveFile {
-  save = Save { first_garden: state.seed, progress: state.progress() }
+  save = Save { first_garden: state.garden, progress: state.progress() }
   var file = SaveFile { path, latest: save }
   file.write() catch e {
     if e.reason == :changed or io.stat(path) is none { fail e }

@@ -17,7 +17,7 @@ const sample = `{"first_garden":7,"progress":{"garden":8,"temper":"cunning",`
 test "a save from the first version that saved still resumes" {
   Fs.write_file("F", sample)
   (state, file) = SaveFile.resume("F") else panic("there's no file")
-  expect file.first_garden() == 7 and state.seed == 8 and state.temper == :cunning
+  expect file.first_garden() == 7 and state.garden == 8 and state.temper == :cunning
   expect state.contest == Match { goal: 2, your_wins: 1, rival_wins: 0 }
   expect state.race.rival.square == 85 and state.phase() == :walking
 }

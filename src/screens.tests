@@ -12,8 +12,8 @@ import ./view
 
 pub data Screen { state: App, session: ui.Session }
 
-pub fn Screen.new(seed: u64, temper: Temper = :cunning, contest: Match? = none) -> Screen {
-  Screen { state: App.new(seed, temper, contest), session: ui.Session.new((80, 24)) }
+pub fn Screen.new(garden: u64, temper: Temper = :cunning, contest: Match? = none) -> Screen {
+  Screen { state: App.new(garden, temper, contest), session: ui.Session.new((80, 24)) }
 }
 
 fn Screen.frame(edit self) -> Frame {

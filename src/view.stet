@@ -98,7 +98,7 @@ fn show_race(edit state: App, edit file: SaveFile?) {
 fn show_title(state: App) {
   ui.row(gap: 2, () => {
     ui.label("The Hedge Grows Back", style: Style { color: :green, bold: true })
-    ui.label("garden {state.seed}, {state.temper.name} rival", style: Style { dim: true })
+    ui.label("garden {state.garden}, {state.temper.name} rival", style: Style { dim: true })
   })
 }
 

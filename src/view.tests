@@ -121,8 +121,8 @@ test "Space hurries the rival, and no other key makes its moves" {
 
 // Each of the player's turns is three steps along the dots, that many Tabs and a cut. This stops as
 // the rival previews its reply to the last.
-fn close_finish(seed: u64, temper: Temper, tabs: [Size]) -> Screen {
-  var screen = Screen.new(seed, temper)
+fn close_finish(garden: u64, temper: Temper, tabs: [Size]) -> Screen {
+  var screen = Screen.new(garden, temper)
   _ = screen.press(turns(tabs) + "    ")
   screen
 }
@@ -168,13 +168,13 @@ test "a gardener who never walks loses, and can race again" {
   expect screen.text().contains("Your rival has collected every statue, and wins.")
   expect figures(screen.text(), "@@ You", 0) == "0 of 5 __ __ __ __ __"
   expect figures(screen.text(), "&& Rival", 0) == "5 of 5 ▜▛ ▜▛ ▜▛ ▜▛ ▜▛"
-  expect screen.press("n").contains("Your turn") and screen.state.seed == 2
+  expect screen.press("n").contains("Your turn") and screen.state.garden == 2
 }
 
 test "n starts the next garden afresh, against the same rival" {
   temper = each(Temper.all)
-  (seed, next): (u64, u64) = each((1, 2), (u64.max_value(), 0))
-  var screen = Screen.new(seed, temper), fresh = Screen.new(next, temper)
+  (garden, next): (u64, u64) = each((1, 2), (u64.max_value(), 0))
+  var screen = Screen.new(garden, temper), fresh = Screen.new(next, temper)
   while screen.state.phase() != :over { _ = screen.press("\r\r     ") }
   expect screen.press("n") == fresh.text()
   expect screen.text().contains("garden {next}, {temper.name} rival")
@@ -427,8 +427,8 @@ test "a player who follows the dots and takes the best shortcuts can win" {
   expect figures(screen.text(), "@@ You", 0) == "5 of 5 ▟▙ ▟▙ ▟▙ ▟▙ ▟▙"
 }
 
-test "the preview's distances are those before and after the cut" (seed: u64, moves: [u8; 6]) {
-  var screen = Screen.new(seed)
+test "the preview's distances are those before and after the cut" (garden: u64, moves: [u8; 6]) {
+  var screen = Screen.new(garden)
   _ = screen.press("   ")
   for move in moves { _ = screen.press(["w", "a", "s", "d", "\t"][move % 5]) }
   text = screen.text()
