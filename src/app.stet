@@ -4,6 +4,7 @@ must not panic
 import ./aim { Aim, matters }
 import ./game { Game, Move, Side }
 import ./grid { Direction, Edge, Square }
+import ./history { History }
 import ./matches { Match }
 import ./preview { Preview }
 import ./replay
@@ -25,24 +26,22 @@ pub type App {
   // The match that this race is part of, if any.
   pub readonly contest: Match? = none,
   pub readonly race: Game,
-  // Both gardeners' moves in this race, without the steps that were taken back.
-  moves: List<Move> = [],
-  // The race before each step of the player's turn, for taking steps back.
-  earlier: List<Game> = [],
+  pub readonly history: History = History.new(),
   // The cut that either gardener is considering.
   aim: Aim? = none,
-  // The hedge that grew last.
-  pub readonly regrown: Edge? = none,
   pub readonly refusal: Refusal? = none,
   pub is_reading_rules: Bool = false,
 }
-  // There's an earlier race for each step of the player's turn, and each is one step behind the
-  // next.
-  claim @earlier.size == if @race.turn == :you { 3 - @race.steps_left } else { 0 }
-  claim every i in 1..@earlier.size { @earlier[i].is_step_from(@earlier[i - 1]) }
-  claim if @earlier.last() is some(before) { @race.is_step_from(before) }
+  claim are_steps_before(@history.earlier, @race)
   // The moves lead from the start of the garden to this very race.
-  claim replay.leads_to(@garden, goes_first(@contest), @moves, @race, @earlier, @regrown)
+  claim replay.leads_to(
+    @garden,
+    goes_first(@contest),
+    @history.moves,
+    @race,
+    @history.earlier,
+    @history.regrown,
+  )
   // The cursor is always on a cut that's allowed.
   claim if @aim is some(aim) { @race.winner() is none and @race.maze.is_hedge(aim.hedge) }
   // The cunning rival never aims at a cut that leaves the player a win that it could have stopped.
@@ -65,10 +64,13 @@ pub type App {
   // The earlier races are the ones that really were. A step adds the race that it started from, and
   // a step back returns to the last of those.
   claim every method except [start_next_race, start_again] {
-    if @earlier.size > old @earlier.size {
-      identical(@earlier, old @earlier + [old @race])
+    if @history.earlier.size > old @history.earlier.size {
+      identical(@history.earlier, old @history.earlier + [old @race])
     } else if @race.turn == :you and (old @race).turn == :you {
-      identical(@earlier + [@race], (old @earlier + [old @race])[..=@earlier.size])
+      identical(
+        @history.earlier + [@race],
+        (old @history.earlier + [old @race])[..=@history.earlier.size],
+      )
     }
   }
   // Short of starting again, nothing that the player does on the rival's turn moves the rival or
@@ -94,6 +96,13 @@ pub type App {
     @temper == old @temper and @contest?.goal == (old @contest)?.goal
   }
 
+// There's an earlier race for each step of the player's turn, and each is one step behind the next.
+spec fn are_steps_before(earlier: [Game], race: Game) -> Bool {
+  earlier.size == (if race.turn == :you { 3 - race.steps_left } else { 0 })
+    and every i in 1..earlier.size { earlier[i].is_step_from(earlier[i - 1]) }
+    and if earlier.last() is some(before) { race.is_step_from(before) }
+}
+
 pub fn App.new(garden: u64, temper: Temper, contest: Match? = none) -> App {
   claim terminates
   claim never panics
@@ -110,7 +119,7 @@ fn goes_first(contest: Match?) -> Side {
 }
 
 pub fn App.progress(self) -> Progress {
-  Progress { garden: @garden, temper: @temper, contest: @contest, moves: @moves }
+  Progress { garden: @garden, temper: @temper, contest: @contest, moves: @history.moves }
 }
 
 // Plays the moves again. Returns none if one of them isn't allowed.
@@ -128,33 +137,20 @@ pub fn App.resume(progress: Progress) -> App? {
 
   Progress { garden, temper, contest, moves } = progress
   first = goes_first(contest)
-  var race = Game.new(garden, first)
-  var earlier = List<Game>(), regrown: Edge? = none
+  var race = Game.new(garden, first), history = History.new()
   for done, move in moves {
-    invariant replay.leads_to(garden, first, moves[..done], race, earlier, regrown)
-    invariant earlier.size == if race.turn == :you { 3 - race.steps_left } else { 0 }
-    invariant every i in 1..earlier.size { earlier[i].is_step_from(earlier[i - 1]) }
-    invariant if earlier.last() is some(before) { race.is_step_from(before) }
+    invariant history.moves == moves[..done]
+    invariant replay.leads_to(garden, first, moves[..done], race, history.earlier, history.regrown)
+    invariant are_steps_before(history.earlier, race)
 
     proof if replay.outcome(garden, first, moves[..=done]) is none {
       replay.stays_forbidden(garden, first, moves, done + 1)
     }
 
-    match move {
-      :step(to) => {
-        if race.turn == :you { earlier.push(race) }
-        if not race.step(to) { return none }
-      }
-      :cut(hedge) => {
-        regrown = try race.cut(hedge)
-        earlier.clear()
-      }
-    }
+    if not history.make_move(edit race, move) { return none }
   }
 
-  has_to_cut = race.turn == :you and race.steps_left == 0 and race.winner() is none
-  aim: Aim? = if has_to_cut { first_aim(race) } else { none }
-  App { garden, temper, contest, race, moves, earlier, aim, regrown }
+  App { garden, temper, contest, race, history, aim: aim_if_out_of_steps(race) }
 }
 
 // Whenever play stops, all of it comes back, apart from the cursor, a refusal and the open rules.
@@ -164,9 +160,9 @@ pub proof fn resuming_changes_nothing(app: App) {
     and resumed.temper == app.temper
     and resumed.contest == app.contest
     and identical(resumed.race, app.race)
-    and resumed.moves == app.moves
-    and identical(resumed.earlier, app.earlier)
-    and resumed.regrown == app.regrown
+    and resumed.history.moves == app.history.moves
+    and identical(resumed.history.earlier, app.history.earlier)
+    and resumed.history.regrown == app.history.regrown
 }
 
 pub fn App.phase(self) -> Phase {
@@ -190,7 +186,7 @@ spec fn App.has_made(self, shown: Preview) -> Bool {
   @race.maze.passages == shown.maze.passages
     and @race.maze.passages.last() == shown.hedge
     and @race.maze.is_hedge(shown.closes)
-    and @regrown == shown.closes
+    and @history.regrown == shown.closes
     and preview.distance(@race.maze, @race.you) == shown.your_distance
     and preview.distance(@race.maze, @race.rival) == shown.rival_distance
 }
@@ -234,15 +230,17 @@ pub fn App.follow_way(edit self) {
 fn App.walk(edit self, to: Square) {
   proved require @phase() == :walking
 
-  before = @race
-  if not @race.step(to) {
+  if @history.make_move(edit @race, :step(to)) {
+    @aim = aim_if_out_of_steps(@race)
+  } else {
     @refusal = :blocked
-    return
   }
+}
 
-  @moves.push(:step(to))
-  @earlier.push(before)
-  if @race.steps_left == 0 and @race.winner() is none { @aim = first_aim(@race) }
+// The cursor opens by itself after the player's third step, unless that step won.
+fn aim_if_out_of_steps(race: Game) -> Aim? {
+  has_to_cut = race.turn == :you and race.steps_left == 0 and race.winner() is none
+  if has_to_cut { first_aim(race) } else { none }
 }
 
 fn first_aim(race: Game) -> Aim { Aim.nearest(race.maze, grid.block_of(race.you.square)) }
@@ -299,7 +297,7 @@ pub fn App.take_back(edit self) {
 
   // The only way to get a step back is to return to the race as it was before that step.
   claim if (old self).has_step_to_take_back() {
-    (old @earlier).last() is some(before)
+    (old @history.earlier).last() is some(before)
       and identical(@race, before)
       and (old @race).is_step_from(@race)
   } else {
@@ -312,10 +310,7 @@ pub fn App.take_back(edit self) {
   if @phase() is :watching | :over { return }
   stopped_early = @aim is not none and @race.steps_left > 0
   @aim = none
-  if not stopped_early and @earlier.pop() is some(before) {
-    @race = before
-    _ = @moves.pop()
-  }
+  if not stopped_early { @history.take_back_step(edit @race) }
 }
 
 // A player who is aiming with steps left chose to stop, and takes that choice back first.
@@ -325,9 +320,7 @@ spec fn App.has_step_to_take_back(self) -> Bool {
 
 fn App.make_cut(edit self) {
   aim = @aim.take() else panic("a cut is previewed first")
-  @regrown = @race.cut(aim.hedge) else panic("the cursor is on a hedge")
-  @moves.push(:cut(aim.hedge))
-  @earlier.clear()
+  if not @history.make_move(edit @race, :cut(aim.hedge)) { panic("the cursor is on a hedge") }
 }
 
 // Plays one beat of the rival's turn: a step, then a look at its cut, and then the cut itself.
@@ -345,8 +338,7 @@ pub fn App.advance_rival(edit self) {
   if @aim is not none { return @make_cut() }
   match rival.next_move(@race, @temper) {
     :step(to) => {
-      if not @race.step(to) { panic("the rival follows a route") }
-      @moves.push(:step(to))
+      if not @history.make_move(edit @race, :step(to)) { panic("the rival follows a route") }
     }
     :cut(hedge) => @aim = Aim.at(hedge)
   }
@@ -386,7 +378,7 @@ pub fn App.start_next_race(edit self) {
 // In a match, every race is played to its end, so only steps that could be taken back may be
 // undone.
 pub fn App.can_start_again(self) -> Bool {
-  @contest is none or (@regrown is none and @phase() is :walking | :aiming)
+  @contest is none or (not @history.has_a_cut() and @phase() is :walking | :aiming)
 }
 
 // Puts the race back as it began.
@@ -395,7 +387,8 @@ pub fn App.start_again(edit self) {
 
   // It works in any single race, and in a match while the player takes the race's first turn. Then
   // nothing is left of the earlier try. Otherwise it says why not, and nothing else changes.
-  claim if @contest is none or (old @regrown is none and (old self).phase() is :walking | :aiming) {
+  claim if @contest is none
+      or (old @history.regrown is none and (old self).phase() is :walking | :aiming) {
     identical(self, App.new(old @garden, old @temper, old @contest))
   } else {
     identical(self, App { ..old self, refusal: :race_stands })
@@ -407,10 +400,10 @@ pub fn App.start_again(edit self) {
     identical(@race.maze, old @race.maze)
       and @race.winner() == (old @race).winner()
       and @race.rival == old @race.rival
-      and (identical(@race, old @race) or identical(@race, (old @earlier + [old @race])[0]))
+      and (identical(@race, old @race) or identical(@race, (old @history.earlier + [old @race])[0]))
   }
 
-  proof replay.before_any_cut(@garden, goes_first(@contest), @moves)
+  proof replay.before_any_cut(@garden, goes_first(@contest), @history.moves)
   if @can_start_again() {
     self = App.new(@garden, @temper, @contest)
   } else {

@@ -69,7 +69,7 @@ test "the rival walks, shows its cut and makes it, and none of that can be taken
   app.advance_rival()
   app.take_back()
   expect app.phase() == :walking and app.race.you.square == 1
-  expect app.regrown == shown.closes and app.race.maze.passages == shown.maze.passages
+  expect app.history.regrown == shown.closes and app.race.maze.passages == shown.maze.passages
 }
 
 // The hedge that the rival means to cut, once the player has made a first cut without walking.
@@ -162,9 +162,9 @@ test "whatever has been done, resuming brings back all of it but the cursor" (
   for action in actions {
     perform(edit app, action)
     resumed = App.resume(app.progress()) else panic("its own moves were refused")
-    expect resumed.progress() == app.progress() and resumed.regrown == app.regrown
+    expect resumed.progress() == app.progress() and resumed.history.regrown == app.history.regrown
     expect position(resumed.race) == position(app.race)
-    expect resumed.earlier.map(position) == app.earlier.map(position)
+    expect resumed.history.earlier.map(position) == app.history.earlier.map(position)
     has_to_cut = app.phase() == :aiming and app.race.steps_left == 0
     expect resumed.aim == if has_to_cut { first_aim(app.race) } else { none }
   }
@@ -192,8 +192,9 @@ test "a finished race resumes as finished, and no move can follow it" {
     app.advance_rival()
   }
 
-  expect in_garden_7(app.moves)?.race.winner() == :rival
+  expect in_garden_7(app.history.moves)?.race.winner() == :rival
   back = app.race.maze.route(app.race.rival.square, 98)[1]
-  expect in_garden_7(app.moves + [each(Move.step(back), Move.cut(app.race.maze.hedges()[0]))])
-    is none
+  expect in_garden_7(
+    app.history.moves + [each(Move.step(back), Move.cut(app.race.maze.hedges()[0]))]
+  ) is none
 }

@@ -2,7 +2,7 @@
 import ./game { Game, Move, Side }
 import ./grid { Edge, Square }
 
-// These are the fields of an App that its moves decide.
+// These are the race, and the fields of its History that the moves decide.
 pub spec data Outcome { race: Game, earlier: List<Game>, regrown: Edge? }
 
 // Returns none if one of the moves isn't allowed.

@@ -43,8 +43,7 @@ fn standing(state: App, contest: Match) {
   theirs = contest.wins(:rival, state.race)
   ui.label("First to {contest.goal} wins: You {yours}, Rival {theirs}", style: heading)
 
-  has_been_cut = state.regrown is not none
-  opening = if has_been_cut { "" } else { ": {going_first(contest.goes_first())}" }
+  opening = if state.history.has_a_cut() { "" } else { ": {going_first(contest.goes_first())}" }
   ui.label("Race {contest.race_number()}{opening}")
 }
 

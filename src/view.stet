@@ -81,7 +81,7 @@ fn show_race(edit state: App, edit file: SaveFile?) {
   shown = state.preview()
   ui.row(height: :fixed(board.rows), gap: sidebar_gap, () => {
     ui.canvas(width: :fixed(board.columns), (edit frame) => {
-      board.draw(edit frame, state.race, shown, state.regrown)
+      board.draw(edit frame, state.race, shown, state.history.regrown)
     })
 
     sidebar.show(state, shown)

@@ -138,14 +138,14 @@ test "the cunning rival stops a win, and doesn't cut a shortcut that it would ne
   var screen = close_finish(631, :cunning, [11, 11, 2, 5, 9, 3, 2, 3])
   expect screen.state.race.you == Gardener { square: square_at(6, 4), statues: [square_at(7, 6)] }
   screen.expect_reply(edge_at((7, 5), (8, 5)), "3 → 5 2 more", "11 → 9 2 fewer")
-  expect screen.state.regrown == edge_at((7, 5), (7, 6))
+  expect screen.state.history.regrown == edge_at((7, 5), (7, 6))
 }
 
 test "the cunning rival stops a win even if that lengthens its own way" {
   var screen = close_finish(254, :cunning, [1, 4, 1, 1, 6, 0, 0, 1, 0, 0, 0, 1, 6])
   expect screen.state.race.you == Gardener { square: square_at(6, 3), statues: [square_at(6, 0)] }
   screen.expect_reply(edge_at((7, 2), (7, 3)), "3 → 5 2 more", "23 → 25 2 more")
-  expect screen.state.regrown == edge_at((6, 2), (6, 3))
+  expect screen.state.history.regrown == edge_at((6, 2), (6, 3))
 }
 
 test "the cunning rival cuts its shortcut if nothing can stop the win" {
@@ -198,7 +198,7 @@ test "a match to 2 from garden 7 is won in three races, and then a new one begin
   previewing = screen.wait(250ms)
   expect standing(previewing) == "First to 2 wins: You 1, Rival 0 / Race 2: your rival goes first"
   screen.expect_reply(edge_at((7, 2), (7, 3)), "14 → 14 the same", "11 → 11 the same")
-  expect screen.state.regrown == edge_at((7, 5), (8, 5))
+  expect screen.state.history.regrown == edge_at((7, 5), (8, 5))
   replying = screen.text()
   expect standing(replying) == "First to 2 wins: You 1, Rival 0 / Race 2"
   expect replying.contains("3 steps left") and screen.press("un") == replying
