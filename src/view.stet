@@ -6,6 +6,7 @@ import ./board
 import ./game { Game }
 import ./grid { Direction }
 import ./matches { Match }
+import ./rules_dialog
 import ./saving { SaveFile }
 import ./sidebar
 
@@ -18,17 +19,6 @@ const min_columns = board.columns + sidebar_gap + sidebar.columns
 const min_rows = board.rows + 3  // with the title, the status and the keys
 
 const warning = Style { color: :red, bold: true, reverse: true }
-
-const rules: List<Text> = [
-  "Walk onto all five of your statues, in any order, before your rival collects theirs.",
-  "On your turn, take up to three steps, and then cut any one hedge in the garden. That makes a "
-    + "loop, and the oldest passage on the loop grows shut. So there's always exactly one route "
-    + "between any two squares.",
-  "A good cut is a shortcut for you, a detour for your rival, or both. As you aim, the garden "
-    + "shows what would close, and how far you'd each have to go. Tab skips to the next cut that "
-    + "changes either distance.\n"
-    + "You can use w, a, s and d, or h, j, k and l, in place of the arrows.",
-]
 
 table keys_for(direction: Direction) -> [Key; 3] {
   :up    => [:up, :char('w'), :char('k')]
@@ -92,7 +82,7 @@ fn show_race(edit state: App, edit file: SaveFile?) {
   hints = key_hints(state.phase(), is_match_won, state.can_start_again())
   ui.label("{hints} · ? rules · q quit", style: Style { dim: true })
 
-  if state.is_reading_rules { show_rules(edit state) }
+  if state.is_reading_rules { rules_dialog.show(edit state) }
 }
 
 fn show_title(state: App) {
@@ -100,37 +90,6 @@ fn show_title(state: App) {
     ui.label("The Hedge Grows Back", style: Style { color: :green, bold: true })
     ui.label("garden {state.garden}, {state.temper.name} rival", style: Style { dim: true })
   })
-}
-
-fn show_rules(edit state: App) {
-  // A match has more rules, and they have to fit the smallest window too.
-  width = if state.contest is none { 66 } else { min_columns }
-  ui.dialog("rules", "How to play", width: :fixed(width), gap: 1, () => {
-    for paragraph in rules { ui.text(paragraph) }
-    if state.contest is some(contest) {
-      ui.text(match_rules(contest, state.race))
-    } else {
-      ui.text("A capital R starts this race again, in the same garden.")
-    }
-
-    if ui.is_pressed(:escape, help: "back to the race")
-        or ui.is_pressed(:enter)
-        or ui.is_pressed(:char('?')) {
-      state.is_reading_rules = false
-    }
-
-    if ui.is_pressed(:char('q'), help: "quit") { ui.quit() }
-    ui.key_help()
-  })
-}
-
-// These give the score too, since the rules cover the sidebar.
-fn match_rules(contest: Match, race: Game) -> Text {
-  "The first to win {contest.goal} races wins the match. You go first in races 1, 3, 5 and so on, "
-    + "and your rival in the others. When a race is over, n starts the next. This is race "
-    + "{contest.race_number()}: You {contest.wins(:you, race)}, Rival {contest.wins(:rival, race)}. "
-    + "Every race is played to its end, so a capital R starts it again only until you cut or your "
-    + "rival moves."
 }
 
 fn handle_keys(edit state: App) {
