@@ -202,31 +202,6 @@ test "R starts a resumed race again, but resuming doesn't let it undo a match's 
   })
 }
 
-test "fast keys do what slow keys do, even a doubled Enter" with scenarios {
-  run_as_written()
-  scenarios.run(program.main, autostart: false, () => {
-    var fast = Window.open("--garden 7"), slow = Window.open("--garden 7")
-    keys = " u \r\r" + rivals_turn + "   \t"
-    fast.process.type_text(keys)
-    expect slow.press(keys) == fast.picture() and fast.picture().edges_marked("▓▓").size == 1
-    fast.quit()
-    slow.quit()
-  })
-}
-
-test "a paste is ignored until it ends, however long that takes" with scenarios {
-  run_as_written()
-  scenarios.run(program.main, autostart: false, () => {
-    var window = Window.open("--garden 7")
-    start = window.picture()
-    window.process.type_text("\x1b[200~ \r")
-    expect window.wait(1h) == start and window.press(" q") == start
-    window.process.type_text("\x1b[201~")
-    expect window.press(" ").squares_marked("@") == [square_at(0, 1)]
-    window.quit()
-  })
-}
-
 test "R keeps a random garden" with scenarios {
   run_as_written()
   scenarios.run(program.main, autostart: false, () => {

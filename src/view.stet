@@ -6,6 +6,7 @@ import ./board
 import ./game { Game }
 import ./grid { Direction }
 import ./matches { Match }
+import ./keys
 import ./rules_dialog
 import ./saving { SaveFile }
 import ./sidebar
@@ -19,22 +20,6 @@ const min_columns = board.columns + sidebar_gap + sidebar.columns
 const min_rows = board.rows + 3  // with the title, the status and the keys
 
 const warning = Style { color: :red, bold: true, reverse: true }
-
-table keys_for(direction: Direction) -> [Key; 3] {
-  :up    => [:up, :char('w'), :char('k')]
-  :down  => [:down, :char('s'), :char('j')]
-  :left  => [:left, :char('a'), :char('h')]
-  :right => [:right, :char('d'), :char('l')]
-}
-
-table key_hints(phase: Phase, is_match_won: Bool, can_start_again: Bool) -> Str {
-  :walking  | _     | _     => "Arrows walk · Space follow dots · Enter stop here · u undo"
-  :aiming   | _     | _     => "Arrows aim · Tab next that matters · Enter cut · u undo"
-  :watching | _     | _     => "Space hurry"
-  :over     | false | true  => "n next garden · R this garden again"
-  :over     | false | false => "n next garden"
-  :over     | true  | _     => "n next garden, and a new match"
-}
 
 table explanation(refusal: Refusal) -> Str {
   :blocked        => "There's a hedge in the way."
@@ -56,7 +41,7 @@ pub fn show(edit state: App, edit file: SaveFile?) {
 }
 
 fn show_race(edit state: App, edit file: SaveFile?) {
-  handle_keys(edit state)
+  keys.handle(edit state)
   pace_rival(edit state)
 
   // This comes after all that changes play, and before all that draws it.
@@ -78,9 +63,7 @@ fn show_race(edit state: App, edit file: SaveFile?) {
   })
 
   ui.label(status(state), style: Style { bold: true })
-  is_match_won = state.contest?.winner(state.race) is not none
-  hints = key_hints(state.phase(), is_match_won, state.can_start_again())
-  ui.label("{hints} · ? rules · q quit", style: Style { dim: true })
+  ui.label(keys.hints(state), style: Style { dim: true })
 
   if state.is_reading_rules { rules_dialog.show(edit state) }
 }
@@ -90,30 +73,6 @@ fn show_title(state: App) {
     ui.label("The Hedge Grows Back", style: Style { color: :green, bold: true })
     ui.label("garden {state.garden}, {state.temper.name} rival", style: Style { dim: true })
   })
-}
-
-fn handle_keys(edit state: App) {
-  for direction in Direction.all {
-    for key in keys_for(direction) {
-      if ui.is_pressed(key) { state.go(direction) }
-    }
-  }
-
-  if ui.is_pressed(:char(' ')) {
-    if state.phase() == :watching { state.advance_rival() } else { state.follow_way() }
-  }
-
-  if ui.is_pressed(:tab) { state.aim_at_next_that_matters() }
-  if ui.is_pressed(:enter) { state.confirm() }
-  if ui.is_pressed(:char('u')) or is_backspace_pressed() { state.take_back() }
-  if ui.is_pressed(:char('n')) { state.start_next_race() }
-  if ui.is_pressed(:char('R')) { state.start_again() }
-  if ui.is_pressed(:char('?')) { state.is_reading_rules = true }
-}
-
-// Some terminals send Backspace as Ctrl-H.
-fn is_backspace_pressed() -> Bool {
-  ui.is_pressed(:backspace) or ui.is_pressed(:char('h'), mods: :ctrl)
 }
 
 fn pace_rival(edit state: App) {
