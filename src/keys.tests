@@ -1,8 +1,8 @@
 import server/scenarios
 import ./machine { Window }
 import ./main as program
+import ./rival { Temper }
 import ./screens { Screen, rivals_turn, square_at }
-import ./rival
 
 const right = "\x1b[C"
 
@@ -106,7 +106,7 @@ test "holding Space walks, and never cuts" {
 }
 
 test "n starts the next garden afresh, against the same rival" {
-  temper = each(rival.Temper.all)
+  temper = each(Temper.all)
   (garden, next): (u64, u64) = each((1, 2), (u64.max_value(), 0))
   var screen = Screen.new(garden, temper), fresh = Screen.new(next, temper)
   while screen.state.phase() != :over { _ = screen.press("\r\r     ") }

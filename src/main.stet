@@ -8,10 +8,10 @@ import system { FsError }
 import terminal
 import extra/term_ui as ui
 import ./app { App }
+import ./interface
 import ./matches { Goal, Match }
 import ./rival { Temper }
 import ./saving { Damage, SaveFile }
-import ./view
 
 // Every write takes its turn with other runs, and is shown what it would replace.
 claim never uses files except [files.read, io.update]
@@ -86,7 +86,7 @@ fn different_option(options: Options, resumed: App, first_garden: u64) -> Differ
 fn play(take sitting: Sitting, file_name: cli.File?) -> u8 {
   (ending, received) = terminal.full_screen(time_to_stop, screen => with ScreenIo = screen.io() {
     ended: ui.Ending? = ui.run(edit sitting, (edit draft, edit provider) => {
-      with ui.View = edit provider { view.show(edit draft.state, edit draft.file) }
+      with ui.View = edit provider { interface.update_and_show(edit draft.state, edit draft.file) }
     })
 
     // Signals are still caught here, so one more can't cut this write short.

@@ -3,11 +3,12 @@ import extra/term_ui as ui
 import ./app { App }
 import ./game { Game }
 import ./matches { Match }
+import ./view
 
 // In the smallest window, the dialog has to fit between the title and the last line. A single
-// race's rules do with lines that are short enough to read easily, but a match's need every column.
+// race's rules fit even in short lines, which are easier to read. A match's need the whole width.
 const race_width = 66
-const match_width = 80
+const match_width = view.min_columns
 
 const goal = "Walk onto all five of your statues, in any order, before your rival collects theirs."
 

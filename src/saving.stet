@@ -74,7 +74,7 @@ pub fn SaveFile.resume(path: Path) -> (App, SaveFile)? {
 pub fn SaveFile.first_garden(self) -> u64 { @latest.first_garden }
 pub fn SaveFile.has_failed(self) -> Bool { @failure is not none }
 
-// Writes the file if play has changed, so it's safe to call on every pass of the view. After a
+// Writes the file if play has changed, so it's safe to call before every drawing. After a
 // failure, it tries again at the next change.
 pub fn SaveFile.keep(edit self, state: App) {
   progress = state.progress()

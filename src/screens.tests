@@ -1,14 +1,14 @@
-// Runs the view with no terminal, and reads the screen back as a player would. It has its own idea
-// of where things are drawn, so that it doesn't share the drawing code's mistakes.
+// Runs the interface with no terminal, and reads the screen back as a player would. It has its own
+// idea of where things are drawn, so that it doesn't share the drawing code's mistakes.
 import extra/term_ui as ui
 import extra/tui { Color, Frame, Run }
 import ./app { App }
 import ./grid { Edge, Square }
+import ./interface
 import ./matches { Match }
 import ./model
 import ./rival { Temper }
 import ./saving { SaveFile }
-import ./view
 
 pub data Screen { state: App, session: ui.Session }
 
@@ -20,7 +20,7 @@ fn Screen.frame(edit self) -> Frame {
   edit state = @state
   var file: SaveFile? = none
   @session.render((edit provider) => with ui.View = edit provider {
-    view.show(edit state, edit file)
+    interface.update_and_show(edit state, edit file)
   })
 }
 

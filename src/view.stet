@@ -1,22 +1,13 @@
-// What the screen shows, and what each key does.
+// Draws the screen, and changes nothing.
 import extra/term_ui as ui
-import extra/tui { Key, Style }
-import ./app { App, Phase, Refusal }
+import extra/tui { Style }
+import ./app { App, Refusal }
 import ./board
-import ./game { Game }
-import ./grid { Direction }
-import ./matches { Match }
 import ./keys
-import ./rules_dialog
-import ./saving { SaveFile }
 import ./sidebar
 
-// The rival moves slowly enough to follow, and lingers on the preview of its cut.
-const rival_step_time = 250ms
-const rival_preview_time = 1500ms
-
 const sidebar_gap = 2
-const min_columns = board.columns + sidebar_gap + sidebar.columns
+pub const min_columns = board.columns + sidebar_gap + sidebar.columns
 const min_rows = board.rows + 3  // with the title, the status and the keys
 
 const warning = Style { color: :red, bold: true, reverse: true }
@@ -27,30 +18,19 @@ table explanation(refusal: Refusal) -> Str {
   :race_stands    => "In a match, every race is played to its end, and its result stands."
 }
 
-pub fn show(edit state: App, edit file: SaveFile?) {
-  ui.with_size((columns, rows) => {
-    if columns >= min_columns and rows >= min_rows { return show_race(edit state, edit file) }
+pub fn fits(columns: Size, rows: Size) -> Bool { columns >= min_columns and rows >= min_rows }
 
-    // Part of a preview would mislead, so the race waits until all of it fits.
-    ui.text(
-      "The garden needs {min_columns} columns and {min_rows} rows. Make the window larger, or press q to quit."
-    )
-  })
-
-  if ui.is_pressed(:char('q')) { ui.quit() }
+pub fn ask_for_larger_window() {
+  ui.text(
+    "The garden needs {min_columns} columns and {min_rows} rows. Make the window larger, or press q to quit."
+  )
 }
 
-fn show_race(edit state: App, edit file: SaveFile?) {
-  keys.handle(edit state)
-  pace_rival(edit state)
-
-  // This comes after all that changes play, and before all that draws it.
-  if edit file is some(kept) { kept.keep(state) }
-
+pub fn show_race(state: App, is_unsaved: Bool) {
   // With the longest garden number, the warning just fits.
   ui.row(gap: 1, () => {
     show_title(state)
-    if file?.has_failed() == true { ui.label("Not being saved", style: warning) }
+    if is_unsaved { ui.label("Not being saved", style: warning) }
   })
 
   shown = state.preview()
@@ -64,8 +44,6 @@ fn show_race(edit state: App, edit file: SaveFile?) {
 
   ui.label(status(state), style: Style { bold: true })
   ui.label(keys.hints(state), style: Style { dim: true })
-
-  if state.is_reading_rules { rules_dialog.show(edit state) }
 }
 
 fn show_title(state: App) {
@@ -73,17 +51,6 @@ fn show_title(state: App) {
     ui.label("The Hedge Grows Back", style: Style { color: :green, bold: true })
     ui.label("garden {state.garden}, {state.temper.name} rival", style: Style { dim: true })
   })
-}
-
-fn pace_rival(edit state: App) {
-  if state.phase() != :watching or state.is_reading_rules { return }
-  is_due = if state.preview() is none {
-    ui.every("rival's step", rival_step_time)
-  } else {
-    ui.after("rival's cut", rival_preview_time)
-  }
-
-  if is_due { state.advance_rival() }
 }
 
 fn status(state: App) -> Text {

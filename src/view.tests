@@ -1,6 +1,7 @@
 import extra/tui { Run }
 import ./game { Gardener }
 import ./grid { Edge }
+import ./matches { Match }
 import ./model
 import ./palettes
 import ./rival { Temper }
