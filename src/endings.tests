@@ -111,7 +111,8 @@ test "if the last write didn't fail, or there was none, ending writes nothing" w
   })
 }
 
-fn saved_progress() -> Progress? {
+// The play in F's JSON, which isn't replayed. Returns none if F is missing or holds something else.
+fn decoded_progress() -> Progress? {
   (json.decode_saved<Save>(try read_file("F")) catch _ { return none }).progress
 }
 
@@ -154,14 +155,14 @@ test "whatever has gone wrong, it ends with its play in the file, or says that i
     status = end(window, exit)
     if window.process.stderr() == "" {
       expect status == exit.if_saved
-      if had_failed { expect saved_progress() == unsaved.state.progress() }
+      if had_failed { expect decoded_progress() == unsaved.state.progress() }
     } else {
       expect status == exit.if_lost and had_failed and (is_overwritten or not is_disk_working)
       expect window.process.stderr().starts_with("hedge: couldn't save the latest play to F: ")
     }
 
     if is_overwritten or not had_failed { expect read_file("F") == before }
-    if not had_failed and saved_progress() is some(saved) {
+    if not had_failed and decoded_progress() is some(saved) {
       expect saved == unsaved.state.progress()
     }
   })
@@ -188,6 +189,6 @@ test "a signal at any moment of a write, even the last one, loses nothing that w
 
     expect window.process.wait_for_exit(4s) is not none and window.process.stderr() == ""
     steps_shown = if window.process.terminal_output().contains("1 step left") { 2 } else { 1 }
-    expect saved_progress() is some(saved) and saved.moves.size >= steps_shown
+    expect decoded_progress() is some(saved) and saved.moves.size >= steps_shown
   })
 }

@@ -4,7 +4,8 @@ import ./matches { Match }
 
 with Fs, Disk, FileInfo, FileControl = FakeDisk.new()
 
-fn saved_progress() -> Progress {
+// The play that a run would resume from F. The test fails unless F is a good save.
+fn resumed_progress() -> Progress {
   (state, _) = SaveFile.resume("F") else panic("there's no file")
   state.progress()
 }
@@ -81,12 +82,13 @@ test "a write that fails at any point leaves a whole save, and the next change c
   state.follow_way()
   Fs.failing_changes = [each(0..8)]
   file.keep(state)
-  expect saved_progress() == state.progress() or (file.has_failed() and saved_progress() == before)
+  expect resumed_progress() == state.progress()
+    or (file.has_failed() and resumed_progress() == before)
 
   Fs.failing_changes = []
   state.follow_way()
   file.keep(state)
-  expect saved_progress() == state.progress() and not file.has_failed()
+  expect resumed_progress() == state.progress() and not file.has_failed()
 }
 
 test "a run knows its own failed write, even if it couldn't read the file just afterwards" {
@@ -101,7 +103,7 @@ test "a run knows its own failed write, even if it couldn't read the file just a
   Fs.failing_calls = []
   state.follow_way()
   file.keep(state)
-  expect saved_progress() == state.progress() and not file.has_failed()
+  expect resumed_progress() == state.progress() and not file.has_failed()
 }
 
 test "making the same move as another run doesn't make its save this run's" {
@@ -111,7 +113,7 @@ test "making the same move as another run doesn't make its save this run's" {
   saved = state.progress()
   for _ in 0..2 {
     second.keep(state)
-    expect second.has_failed() and saved_progress() == saved
+    expect second.has_failed() and resumed_progress() == saved
     state.follow_way()
   }
 }
@@ -138,7 +140,8 @@ test "a power cut at any point in a write leaves a whole save" {
   Disk.power_loss_after = each(0..8)
   file.keep(state)
   Disk.restart(each(0..10))
-  expect saved_progress() == state.progress() or (file.has_failed() and saved_progress() == before)
+  expect resumed_progress() == state.progress()
+    or (file.has_failed() and resumed_progress() == before)
 }
 
 test "a new file is refused only if it wasn't made" {
@@ -149,7 +152,7 @@ test "a new file is refused only if it wasn't made" {
     return
   }
 
-  expect saved_progress() == state.progress()
+  expect resumed_progress() == state.progress()
 }
 
 test "a link into a folder that doesn't exist is refused" {

@@ -45,6 +45,10 @@ pub fn turns(tabs: [Size]) -> Text {
 // Its three steps, its preview and its cut.
 pub const rivals_turn = "     "
 
+// A whole race against the cunning rival, in which the player makes the first cut that's offered
+// each turn. It ends with the rival's winning step.
+pub const lose_garden_7: Text = turns([0; 10]) + rivals_turn
+
 // The words after a gardener's name in the sidebar. Row 0 is the score, and row 1 the distances.
 pub fn figures(text: Str, name: Str, row: Size) -> Text {
   rows = text.lines().filter_map(line => line.cut_text(name).1)

@@ -6,7 +6,7 @@ import system { FileKind }
 import server/scenarios { read_file, remove_file, set_disk_fault, write_file }
 import ./machine { Window, move_folder, on_disk }
 import ./main as program
-import ./screens { Picture, rivals_turn, square_at, standing, turns }
+import ./screens { Picture, lose_garden_7, square_at, standing }
 
 const one_step_down =
   `{"first_garden":7,"progress":{"garden":7,"temper":"cunning","moves":[{"step":11}]}}`
@@ -23,7 +23,7 @@ test "a forgotten window doesn't wipe out a match" with scenarios {
   run_as_written()
   scenarios.run(program.main, autostart: false, () => {
     var first = Window.open("--garden 7 --match 2 --save F"), second = Window.open("--save F")
-    for key in (turns([0; 10]) + rivals_turn).chars { expect not first.press("{key}").warns() }
+    for key in lose_garden_7.chars { expect not first.press("{key}").warns() }
     first.quit()
     left = read_file("F")
 

@@ -4,7 +4,9 @@ import ./app { App }
 import ./machine { Window }
 import ./main as program
 import ./matches { Match }
-import ./screens { Screen, edge_at, figures, rivals_turn, square_at, standing, turns }
+import ./screens {
+  Screen, edge_at, figures, lose_garden_7, rivals_turn, square_at, standing, turns,
+}
 
 test "a turn's steps can be taken back after resuming, and aiming isn't kept" with scenarios {
   run_as_written()
@@ -53,7 +55,7 @@ test "a finished race or match resumes as finished, but not with other options" 
   run_as_written()
   scenarios.run(program.main, autostart: false, () => {
     var window = Window.open(match_command)
-    _ = window.press(turns([0; 10]) + rivals_turn)
+    _ = window.press(lose_garden_7)
     for _ in 0..2 {
       window.quit()
       window = Window.open(match_command)
@@ -165,7 +167,7 @@ test "killed as soon as R is shown, it resumes at the start of that garden" with
   run_as_written()
   scenarios.run(program.main, autostart: false, () => {
     var window = Window.open("--garden 7 --save F")
-    start = window.press(turns([0; 10]) + rivals_turn + "n")
+    start = window.press(lose_garden_7 + "n")
     expect window.press(turns([0])).squares_marked("@") == [square_at(2, 1)]
     set_disk_fault(:slow(30ms))
     window.process.type_text("R")

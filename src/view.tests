@@ -5,7 +5,9 @@ import ./matches { Match }
 import ./model
 import ./palettes
 import ./rival { Temper }
-import ./screens { Screen, edge_at, figures, race_stands, rivals_turn, square_at, standing, turns }
+import ./screens {
+  Screen, edge_at, figures, lose_garden_7, race_stands, rivals_turn, square_at, standing, turns,
+}
 
 test "the rival takes its turn at a pace that can be followed" {
   var screen = Screen.new(1)
@@ -197,7 +199,7 @@ test "R starts a finished race again, whoever won" {
   var screen = Screen.new(7)
   screen.session.resize((80, 22))
   start = screen.picture()
-  lost = screen.picture_after(turns([0; 10]) + rivals_turn)
+  lost = screen.picture_after(lose_garden_7)
   expect lost.status().ends_with("and wins.") and lost.squares_marked("&") == [square_at(1, 3)]
   expect screen.picture_after("R") == start and screen.picture_after("n") == start
 
@@ -252,7 +254,7 @@ test "R says why it can't start a match's race again, and doesn't hold up the ri
   screen.session.resize((80, 22))
   start = screen.picture()
   expect screen.picture_after(" R") == start
-  lost = screen.picture_after(turns([0; 10]) + rivals_turn + "R")
+  lost = screen.picture_after(lose_garden_7 + "R")
   expect lost.status() == race_stands and standing(lost.text).contains("You 0, Rival 1")
   expect screen.picture_after("n").status() == "Your rival is walking."
 
@@ -290,7 +292,7 @@ test "the last line offers R once a race is over, but not in a match" {
   )
   var screen = Screen.new(7, :cunning, contest)
   screen.session.resize((80, 22))
-  expect screen.press(turns([0; 10]) + rivals_turn).lines()[21] == hints
+  expect screen.press(lose_garden_7).lines()[21] == hints
 }
 
 test "the rules explain R, and fit between the title and the last line" {
