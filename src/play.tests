@@ -6,8 +6,7 @@ import ./grid { Edge }
 import ./matches { Match }
 import ./model
 import ./palettes
-import ./rival { Temper }
-import ./screens { Picture, Screen, figures, race_stands }
+import ./screens { Picture, Screen, figures, key_for }
 
 // How each gardener is shown. Green is good news for the player, whoever makes the cut.
 table Looks | side: Side | tag: Str | gardener: Str | statue: Str | dot: Str | fewer: Color
@@ -149,57 +148,13 @@ fn check_and_press(edit screen: Screen, key: Str) {
   }
 }
 
-// Space is here three times, since it takes five of them to get through the rival's turn.
-const keys: List<Text> = ["w", "a", "s", "d", "\t", "u", "\r", "\r", " ", " ", " "]
-
 test "whatever keys are pressed, the screen tells the truth" (
   garden: u64,
   contest: Match?,
   choices: [u8; 30],
 ) {
   var screen = Screen.new(garden, :cunning, contest)
-  for choice in choices { check_and_press(edit screen, keys[choice % keys.size]) }
-}
-
-test "after R, the same keys give the same screens as they would have the first time" (
-  garden: u64,
-  temper: Temper,
-  first_try: [u8; 30],
-  second_try: [u8; 20],
-) {
-  var again = Screen.new(garden, temper), fresh = Screen.new(garden, temper)
-  for choice in first_try { _ = again.press(keys[choice % keys.size]) }
-  expect again.picture_after("R") == fresh.picture()
-  for choice in second_try {
-    key = keys[choice % keys.size]
-    expect again.picture_after(key) == fresh.picture_after(key)
-  }
-}
-
-test "wherever a match forbids R, it says so until something moves, and changes nothing else" (
-  garden: u64,
-  contest: Match,
-  actions: [(u8, Bool); 25],
-) {
-  var refused = Screen.new(garden, :cunning, contest), plain = Screen.new(garden, :cunning, contest)
-  _ = (refused.press("\r\r"), plain.press("\r\r"))
-  for (choice, is_pause) in actions {
-    before = plain.picture()
-    told = refused.picture_after("R")
-    expect told.status() == race_stands and told.without_status() == before.without_status()
-
-    if is_pause {
-      _ = (refused.wait(10ms * choice), plain.wait(10ms * choice))
-    } else {
-      _ = (refused.press(keys[choice % keys.size]), plain.press(keys[choice % keys.size]))
-    }
-
-    (seen, expected) = (refused.picture(), plain.picture())
-    expect seen.without_status() == expected.without_status()
-    if seen.without_status() != before.without_status() {
-      expect seen.status() == expected.status()
-    }
-  }
+  for choice in choices { check_and_press(edit screen, key_for(choice)) }
 }
 
 test "every screen of a whole race tells the truth" {

@@ -49,6 +49,12 @@ pub const rivals_turn = "     "
 // each turn. It ends with the rival's winning step.
 pub const lose_garden_7: Text = turns([0; 10]) + rivals_turn
 
+// Space is here three times, since it takes five of them to get through the rival's turn.
+const keys_in_play: List<Text> = ["w", "a", "s", "d", "\t", "u", "\r", "\r", " ", " ", " "]
+
+// The key that a generated number stands for.
+pub fn key_for(choice: u8) -> Str { keys_in_play[choice % keys_in_play.size] }
+
 // The words after a gardener's name in the sidebar. Row 0 is the score, and row 1 the distances.
 pub fn figures(text: Str, name: Str, row: Size) -> Text {
   rows = text.lines().filter_map(line => line.cut_text(name).1)

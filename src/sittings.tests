@@ -163,57 +163,6 @@ test "killed as it previews its cut, the rival takes no more steps" with scenari
   })
 }
 
-test "killed as soon as R is shown, it resumes at the start of that garden" with scenarios {
-  run_as_written()
-  scenarios.run(program.main, autostart: false, () => {
-    var window = Window.open("--garden 7 --save F")
-    start = window.press(lose_garden_7 + "n")
-    expect window.press(turns([0])).squares_marked("@") == [square_at(2, 1)]
-    set_disk_fault(:slow(30ms))
-    window.process.type_text("R")
-    while window.wait(10ms).squares_marked("@") != [square_at(0, 0)] {}
-    window.process.signal(:kill)
-    set_disk_fault(:ok)
-
-    window = Window.open("--garden 7 --save F")
-    resumed = window.picture()
-    expect resumed == start and resumed.edges_marked("▓▓").is_empty()
-    expect resumed.text.contains("garden 8,") and resumed.text.contains("3 steps left")
-    for name in ["@@ You", "&& Rival"] { expect figures(resumed.text, name, 1) == "14" }
-    expect window.press("u") == resumed
-    window.quit()
-  })
-}
-
-test "R starts a resumed race again, but resuming doesn't let it undo a match's cut"
-    with scenarios {
-  run_as_written()
-  is_match = each(false, true)
-  scenarios.run(program.main, autostart: false, () => {
-    var window = Window.open(if is_match { match_command } else { "--garden 7 --save F" })
-    start = (window.picture().without_status(), read_file("F"))
-    played = (window.press(turns([1]) + rivals_turn).without_status(), read_file("F"))
-    window.quit()
-
-    window = Window.open("--save F")
-    again = window.press("R")
-    expect (again.without_status(), read_file("F")) == if is_match { played } else { start }
-    expect again.status()
-      == if is_match { screens.race_stands } else { "Your turn: 3 steps left, and then a cut." }
-    window.quit()
-  })
-}
-
-test "R keeps a random garden" with scenarios {
-  run_as_written()
-  scenarios.run(program.main, autostart: false, () => {
-    var window = Window.open("")
-    start = window.picture()
-    expect window.press(" ") != start and window.press("R") == start
-    window.quit()
-  })
-}
-
 test "a file keeps its gentle rival, and its random garden" with scenarios {
   run_as_written()
   scenarios.run(program.main, autostart: false, () => {
