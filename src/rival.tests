@@ -1,6 +1,7 @@
 import random
 import ./game { Side }
 import ./model
+import ./screens { Screen, edge_at, square_at, turns }
 
 // Plays both sides, and returns the winner and how many cuts were made.
 fn play_out(garden: u64, yours: Temper, theirs: Temper) -> (Side, Int) {
@@ -115,4 +116,61 @@ test "cunning usually beats gentle, even when it goes second" {
   }
 
   expect wins >= 7
+}
+
+// Each of the player's turns is three steps along the dots, that many Tabs and a cut. This stops as
+// the rival previews its reply to the last.
+fn close_finish(garden: u64, temper: Temper, tabs: [Size]) -> Screen {
+  var screen = Screen.new(garden, temper)
+  _ = screen.press(turns(tabs) + "    ")
+  screen
+}
+
+test "the cunning rival stops a win, and doesn't cut a shortcut that it would never use" {
+  var screen = close_finish(631, :cunning, [11, 11, 2, 5, 9, 3, 2, 3])
+  expect screen.state.race.you == Gardener { square: square_at(6, 4), statues: [square_at(7, 6)] }
+  screen.expect_reply(edge_at((7, 5), (8, 5)), "3 → 5 2 more", "11 → 9 2 fewer")
+  expect screen.state.history.regrown == edge_at((7, 5), (7, 6))
+}
+
+test "the cunning rival stops a win even if that lengthens its own way" {
+  var screen = close_finish(254, :cunning, [1, 4, 1, 1, 6, 0, 0, 1, 0, 0, 0, 1, 6])
+  expect screen.state.race.you == Gardener { square: square_at(6, 3), statues: [square_at(6, 0)] }
+  screen.expect_reply(edge_at((7, 2), (7, 3)), "3 → 5 2 more", "23 → 25 2 more")
+  expect screen.state.history.regrown == edge_at((6, 2), (6, 3))
+}
+
+test "the cunning rival cuts its shortcut if nothing can stop the win" {
+  var screen = close_finish(78, :cunning, [2, 11, 9, 1, 1, 1, 1])
+  expect screen.state.race.you == Gardener { square: square_at(7, 6), statues: [square_at(8, 6)] }
+  screen.expect_reply(edge_at((4, 0), (5, 0)), "1 → 1 the same", "16 → 6 10 fewer")
+  expect screen.press(" ").contains("You win!")
+}
+
+test "the gentle rival doesn't try to stop a win" {
+  var screen = close_finish(53, :gentle, [2, 3, 1, 1, 1, 6, 1])
+  expect screen.state.race.you == Gardener { square: square_at(8, 3), statues: [square_at(10, 4)] }
+  screen.expect_reply(edge_at((5, 5), (5, 6)), "3 → 3 the same", "9 → 6 3 fewer")
+  expect screen.press("   ").contains("You win!")
+}
+
+test "the rival takes its turn at a pace that can be followed" {
+  var screen = Screen.new(1)
+  expect screen.press("   \r").contains("Your rival is walking.")
+  for steps_left in reverse 0..3 {
+    _ = screen.wait(250ms)
+    expect screen.state.race.steps_left == steps_left
+  }
+
+  expect screen.wait(250ms).contains("Your rival raises the shears.")
+  expect screen.wait(1400ms).contains("Your rival raises the shears.")
+  expect screen.wait(100ms).contains("Your turn")
+}
+
+test "Space hurries the rival, and no other key makes its moves" {
+  var screen = Screen.new(1)
+  beats = each(0..5)
+  before = screen.press("   \r" + " ".repeat(beats))
+  for key in "wasd\t\run".chars { expect screen.press("{key}") == before }
+  expect screen.press(" ".repeat(5 - beats)).contains("Your turn: 3 steps left")
 }

@@ -137,3 +137,10 @@ pub fn Picture.news_color(self, name: Str) -> Color? {
   row = try @text.lines().find_where(line => line.contains(name) and line.contains("→"))
   @cells[row].last()?.style.color
 }
+
+// Checks the rival's preview, and that it then makes that cut.
+pub fn Screen.expect_reply(edit self, hedge: Edge, yours: Str, theirs: Str) {
+  expect @picture().edges_marked("<>") == [hedge]
+  expect figures(@text(), "@@ You", 1) == yours and figures(@text(), "&& Rival", 1) == theirs
+  expect @press(" ").contains("Your turn") and @state.race.maze.passages.last() == hedge
+}

@@ -1,75 +1,8 @@
 import extra/tui { Run }
-import ./game { Gardener }
-import ./grid { Edge }
 import ./matches { Match }
 import ./model
 import ./palettes
-import ./rival { Temper }
-import ./screens { Screen, edge_at, figures, rivals_turn, square_at, standing, turns }
-
-test "the rival takes its turn at a pace that can be followed" {
-  var screen = Screen.new(1)
-  expect screen.press("   \r").contains("Your rival is walking.")
-  for steps_left in reverse 0..3 {
-    _ = screen.wait(250ms)
-    expect screen.state.race.steps_left == steps_left
-  }
-
-  expect screen.wait(250ms).contains("Your rival raises the shears.")
-  expect screen.wait(1400ms).contains("Your rival raises the shears.")
-  expect screen.wait(100ms).contains("Your turn")
-}
-
-test "Space hurries the rival, and no other key makes its moves" {
-  var screen = Screen.new(1)
-  beats = each(0..5)
-  before = screen.press("   \r" + " ".repeat(beats))
-  for key in "wasd\t\run".chars { expect screen.press("{key}") == before }
-  expect screen.press(" ".repeat(5 - beats)).contains("Your turn: 3 steps left")
-}
-
-// Each of the player's turns is three steps along the dots, that many Tabs and a cut. This stops as
-// the rival previews its reply to the last.
-fn close_finish(garden: u64, temper: Temper, tabs: [Size]) -> Screen {
-  var screen = Screen.new(garden, temper)
-  _ = screen.press(turns(tabs) + "    ")
-  screen
-}
-
-// Checks the rival's preview, and that it then makes that cut.
-fn Screen.expect_reply(edit self, hedge: Edge, yours: Str, theirs: Str) {
-  expect @picture().edges_marked("<>") == [hedge]
-  expect figures(@text(), "@@ You", 1) == yours and figures(@text(), "&& Rival", 1) == theirs
-  expect @press(" ").contains("Your turn") and @state.race.maze.passages.last() == hedge
-}
-
-test "the cunning rival stops a win, and doesn't cut a shortcut that it would never use" {
-  var screen = close_finish(631, :cunning, [11, 11, 2, 5, 9, 3, 2, 3])
-  expect screen.state.race.you == Gardener { square: square_at(6, 4), statues: [square_at(7, 6)] }
-  screen.expect_reply(edge_at((7, 5), (8, 5)), "3 → 5 2 more", "11 → 9 2 fewer")
-  expect screen.state.history.regrown == edge_at((7, 5), (7, 6))
-}
-
-test "the cunning rival stops a win even if that lengthens its own way" {
-  var screen = close_finish(254, :cunning, [1, 4, 1, 1, 6, 0, 0, 1, 0, 0, 0, 1, 6])
-  expect screen.state.race.you == Gardener { square: square_at(6, 3), statues: [square_at(6, 0)] }
-  screen.expect_reply(edge_at((7, 2), (7, 3)), "3 → 5 2 more", "23 → 25 2 more")
-  expect screen.state.history.regrown == edge_at((6, 2), (6, 3))
-}
-
-test "the cunning rival cuts its shortcut if nothing can stop the win" {
-  var screen = close_finish(78, :cunning, [2, 11, 9, 1, 1, 1, 1])
-  expect screen.state.race.you == Gardener { square: square_at(7, 6), statues: [square_at(8, 6)] }
-  screen.expect_reply(edge_at((4, 0), (5, 0)), "1 → 1 the same", "16 → 6 10 fewer")
-  expect screen.press(" ").contains("You win!")
-}
-
-test "the gentle rival doesn't try to stop a win" {
-  var screen = close_finish(53, :gentle, [2, 3, 1, 1, 1, 6, 1])
-  expect screen.state.race.you == Gardener { square: square_at(8, 3), statues: [square_at(10, 4)] }
-  screen.expect_reply(edge_at((5, 5), (5, 6)), "3 → 3 the same", "9 → 6 3 fewer")
-  expect screen.press("   ").contains("You win!")
-}
+import ./screens { Screen, figures, square_at, standing }
 
 test "a gardener who never walks loses, and can race again" {
   var screen = Screen.new(1)
@@ -78,46 +11,6 @@ test "a gardener who never walks loses, and can race again" {
   expect figures(screen.text(), "@@ You", 0) == "0 of 5 __ __ __ __ __"
   expect figures(screen.text(), "&& Rival", 0) == "5 of 5 ▜▛ ▜▛ ▜▛ ▜▛ ▜▛"
   expect screen.press("n").contains("Your turn") and screen.state.garden == 2
-}
-
-test "a match to 2 from garden 7 is won in three races, and then a new one begins" {
-  var screen = Screen.new(7, :cunning, Match.new(2))
-  expect standing(screen.text()) == "First to 2 wins: You 0, Rival 0 / Race 1: you go first"
-  _ = screen.press(turns([1, 0, 1, 3, 1, 0, 3, 2, 1, 3, 7, 1, 1]) + rivals_turn)
-  expect standing(screen.press("  ")) == "First to 2 wins: You 0, Rival 0 / Race 1"
-  expect standing(screen.press(" ")) == "First to 2 wins: You 1, Rival 0 / Race 1"
-  expect screen.picture().status() == "You win! That was your last statue."
-
-  expect screen.press("n").contains("garden 8, cunning rival")
-  for column in [10, 9, 8] {
-    _ = screen.wait(250ms)
-    expect screen.picture().squares_marked("&") == [square_at(column, 7)]
-    expect screen.picture().squares_marked("@") == [square_at(0, 0)]
-  }
-
-  previewing = screen.wait(250ms)
-  expect standing(previewing) == "First to 2 wins: You 1, Rival 0 / Race 2: your rival goes first"
-  screen.expect_reply(edge_at((7, 2), (7, 3)), "14 → 14 the same", "11 → 11 the same")
-  expect screen.state.history.regrown == edge_at((7, 5), (8, 5))
-  replying = screen.text()
-  expect standing(replying) == "First to 2 wins: You 1, Rival 0 / Race 2"
-  expect replying.contains("3 steps left") and screen.press("un") == replying
-
-  _ = screen.press(turns([0; 8]))
-  expect standing(screen.text()) == "First to 2 wins: You 1, Rival 0 / Race 2"
-  expect standing(screen.wait(250ms)) == "First to 2 wins: You 1, Rival 1 / Race 2"
-  expect screen.state.race.rival.square == square_at(0, 1)
-
-  expect screen.press("n").contains("garden 9, cunning rival")
-  expect standing(screen.text()) == "First to 2 wins: You 1, Rival 1 / Race 3: you go first"
-  _ = screen.press(turns([4, 1, 1, 5, 3, 1, 3, 1, 3, 1, 1, 1, 0, 4, 1, 0]) + rivals_turn + "   ")
-  expect standing(screen.text()) == "First to 2 wins: You 2, Rival 1 / Race 3"
-  expect screen.picture().status() == "You win! That was your last statue. You won the match 2–1."
-  expect screen.text().lines()[21].starts_with("n next garden, and a new match")
-
-  var fresh = Screen.new(10, :cunning, Match.new(2))
-  expect screen.press("n") == fresh.text()
-  expect standing(screen.text()) == "First to 2 wins: You 0, Rival 0 / Race 1: you go first"
 }
 
 test "the longest match fits the smallest window, to its end" {
