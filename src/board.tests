@@ -1,6 +1,7 @@
 import colors { ColorSupport }
 import ./game { Gardener }
 import ./palettes { color_palettes, contrast, luminance, sent }
+import ./screens { Screen, square_at }
 
 fn drawn(race: Game, shown: Preview?, regrown: Edge? = none) -> List<Text> {
   var frame = Frame.new((columns, rows))
@@ -81,6 +82,33 @@ test "on any terminal with color, every mark stands out on every ground" {
       palettes.expect_clear(statue_mark(side, ground))
       palettes.expect_clear(way_mark(side, ground))
     }
+  }
+}
+
+test "garden 0's statues, dots and weeds stand out on 16 colors and on 256" {
+  var screen = Screen.new(0)
+  (mark, from, to) = each(
+    ("▟", square_at(5, 0), square_at(5, 0)),
+    ("▜", square_at(3, 4), square_at(3, 4)),
+    ("•", square_at(4, 0), square_at(4, 0)),
+    ("◦", square_at(6, 8), square_at(6, 8)),
+    (",", square_at(0, 0), square_at(1, 0)),
+    ("░", square_at(3, 0), square_at(4, 0)),
+  )
+  seen = screen.picture()
+  cell = seen.cells_between(from, to).first_where(half => half.text == mark)
+    else panic("there's no {mark} there")
+  expect palettes.contrast(cell.style, each(:ansi16, :ansi256)) >= 3.0
+}
+
+// A dialog dims all that's behind it, by as much as the terminal chooses.
+test "the marks behind the open rules keep colors that stand out" {
+  var screen = Screen.new(0)
+  screen.session.resize((200, 50))
+  marks = screen.picture_after("?").marks()
+  expect marks.any(mark => mark.text == "▟")
+  for mark in marks {
+    palettes.expect_clear(Run { ..mark, style: Style { ..mark.style, dim: false } })
   }
 }
 
