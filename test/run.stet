@@ -1,7 +1,7 @@
 // Types into the built program, PROGRAM, on a terminal of its own, and checks what it draws.
 //
 // It plays one turn each, and saves on a real disk. Whole races and screens are tested in
-// src/view.tests, and resuming in src/sittings.tests.
+// src/play.tests, and resuming in src/resuming.tests.
 import exec
 import file_details
 import io

@@ -1,11 +1,36 @@
-// Ends the whole program in each way, when its file may be behind its play.
+// The whole program after a write has failed: its warning, and each way of ending it.
 import json
 import server/scenarios { read_file, remove_file, set_disk_fault, write_file }
 import ./app { Progress }
 import ./machine { Window, move_folder }
 import ./main as program
 import ./saving { Save }
-import ./screens { Screen, edge_at, figures, rivals_turn, square_at, turns }
+import ./screens { Screen, edge_at, figures, rivals_turn, square_at, standing, turns }
+
+test "if a write fails, play goes on with a warning until a later change is saved" with scenarios {
+  run_as_written()
+  scenarios.run(program.main, autostart: false, () => {
+    var window = Window.open("--match 9 --garden 18446744073709551615 --save F")
+    title = "The Hedge Grows Back  garden 18446744073709551615, cunning rival"
+    good = read_file("F")
+    set_disk_fault(each(scenarios.DiskFault.full, scenarios.DiskFault.error))
+    warned = window.press(" ")
+    expect warned.text.lines()[0] == "{title} Not being saved"
+      and warned.text.contains("2 steps left")
+    expect standing(warned.text) == "First to 9 wins: You 0, Rival 0 / Race 1: you go first"
+
+    // Neither the rules nor aiming is a change.
+    set_disk_fault(:ok)
+    for key in ["?", "?", "\r", "u"] { expect window.press(key).text.contains("Not being saved") }
+    expect read_file("F") == good
+
+    expect window.press(" ").text.lines()[0] == title
+    window.quit()
+    window = Window.open("--save F")
+    expect window.picture().text.contains("1 step left")
+    window.quit()
+  })
+}
 
 // The exit status if play has been saved, and if it hasn't.
 table Exit | if_saved: Int | if_lost: Int {
