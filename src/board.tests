@@ -112,47 +112,73 @@ test "the marks behind the open rules keep colors that stand out" {
   }
 }
 
-// A mark is no fainter than it would be in these of the 16 colors.
-fn expect_no_fainter_on_16_colors(mark: Run, color: Color, background: Color) {
-  expect contrast(mark.style, :ansi16) >= contrast(Style { color, background }, :ansi16)
+// The colors that the marks had in an earlier version. No mark may have less contrast than it had
+// then, so that a change for one kind of terminal costs the others nothing.
+data Floor {
+  inks: [Color; 2],  // yours and the rival's: a statue, a dot, and the background of a gardener
+  gardener: Color,
+  weeds: Color,
+  behind_weeds: List<Color>,  // for each age
+  behind_ink: List<Color>,    // for each of `grounds`
 }
 
-test "on 16 colors, no mark gets fainter" {
-  (side, color): (Side, Color) = each((:you, :blue), (:rival, :red))
-  expect_no_fainter_on_16_colors(gardener_mark(side), :numbered(15), color)
-  for ground in grounds {
-    background: Color = if sent(ground, :ansi16) == :numbered(8) { :white } else { ground }
-    expect_no_fainter_on_16_colors(statue_mark(side, ground), color, background)
-    expect_no_fainter_on_16_colors(way_mark(side, ground), color, background)
+// What 16 colors showed before your blue was darkened to suit 256. Ink was never on dark gray.
+fn floor_for_16_colors() -> Floor {
+  (dark_gray, bright_white): (Color, Color) = (:numbered(8), :numbered(15))
+  Floor {
+    inks: [:blue, :red],
+    gardener: bright_white,
+    weeds: :black,
+    behind_weeds: List.filled_by(oldest_age + 1, age => gravel(age)),
+    behind_ink: grounds.map(ground => {
+      if sent(ground, :ansi16) == dark_gray { Color.white } else { ground }
+    }),
   }
+}
 
+// The colors before they were changed to suit 16. They're written out, even where board.stet still
+// has the same, so that a change there can't lower this floor.
+fn floor_for_more_colors() -> Floor {
+  (youngest_level, oldest_level, oldest) = (255, 130, 97)
+  earlier_gravel = List.filled_by(oldest + 1, age => {
+    level = u8(youngest_level - (youngest_level - oldest_level) * age / oldest)
+    Color.rgb(level, level, level)
+  })
+
+  earlier_loop_yellow = Color.rgb(255, 214, 64)
+  Floor {
+    inks: [:rgb(10, 70, 215), :rgb(160, 10, 150)],
+    gardener: :rgb(255, 255, 255),
+    weeds: :rgb(95, 95, 0),
+    behind_weeds: earlier_gravel,
+    behind_ink: earlier_gravel + [earlier_loop_yellow],
+  }
+}
+
+fn expect_no_mark_fainter_than(floor: Floor, palette: ColorSupport) {
   for age in 0..=oldest_age {
-    expect_no_fainter_on_16_colors(passage_mark(age), :black, gravel(age))
+    expect is_no_fainter(passage_mark(age), floor.weeds, floor.behind_weeds[age], palette)
+  }
+
+  for side in Side.all {
+    earlier_ink = floor.inks[Int(side)]
+    expect is_no_fainter(gardener_mark(side), floor.gardener, earlier_ink, palette)
+    for position, ground in grounds {
+      for mark in [statue_mark(side, ground), way_mark(side, ground)] {
+        expect is_no_fainter(mark, earlier_ink, floor.behind_ink[position], palette)
+      }
+    }
   }
 }
 
-// These colors are the faintest that the marks may have, so that suiting 16 colors costs other
-// terminals nothing.
-const faintest_inks: [Color; 2] = [:rgb(10, 70, 215), :rgb(160, 10, 150)]
-const faintest_moss: Color = :rgb(95, 95, 0)
-
-fn expect_no_fainter(mark: Run, color: Color, background: Color) {
-  for palette in [ColorSupport.ansi256, :true_color] {
-    expect contrast(mark.style, palette) >= contrast(Style { color, background }, palette)
-  }
+fn is_no_fainter(mark: Run, color: Color, background: Color, palette: ColorSupport) -> Bool {
+  contrast(mark.style, palette) >= contrast(Style { color, background }, palette)
 }
 
-test "with 256 colors or more, no mark gets fainter" {
-  side = each(Side.all)
-  faintest = faintest_inks[Int(side)]
-  expect_no_fainter(gardener_mark(side), :rgb(255, 255, 255), faintest)
-  expect_no_fainter(statue_mark(side, loop_yellow), faintest, :rgb(255, 214, 64))
-  expect_no_fainter(way_mark(side, loop_yellow), faintest, :rgb(255, 214, 64))
-  for age in 0..=97 {
-    level = u8(255 - 125 * age / 97)
-    gray: Color = :rgb(level, level, level)
-    expect_no_fainter(passage_mark(age), faintest_moss, gray)
-    expect_no_fainter(statue_mark(side, gravel(age)), faintest, gray)
-    expect_no_fainter(way_mark(side, gravel(age)), faintest, gray)
-  }
+test "on 16 colors, no mark is fainter than before the colors were changed to suit 256" {
+  expect_no_mark_fainter_than(floor_for_16_colors(), :ansi16)
+}
+
+test "with 256 colors or more, no mark is fainter than before the colors were changed to suit 16" {
+  expect_no_mark_fainter_than(floor_for_more_colors(), each(:ansi256, :true_color))
 }
