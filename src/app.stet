@@ -137,7 +137,7 @@ pub fn App.resume(progress: Progress) -> App? {
 
   Progress { garden, temper, contest, moves } = progress
   first = goes_first(contest)
-  var race = Game.new(garden, first), history = History.new()
+  var race = Game.new(garden, first), history = History.with_room_for(moves.size)
   for done, move in moves {
     invariant history.moves == moves[..done]
     invariant replay.leads_to(garden, first, moves[..done], race, history.earlier, history.regrown)

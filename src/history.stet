@@ -14,18 +14,26 @@ pub type History {
 
 pub fn History.new() -> History { History {} }
 
+// Resuming a long race is quicker if the list of its moves never has to grow.
+pub fn History.with_room_for(move_count: Size) -> History {
+  var history = History.new()
+  history.moves.reserve(move_count)
+  history
+}
+
 // Whether either gardener has cut yet. Every cut makes a hedge grow.
 pub fn History.has_a_cut(self) -> Bool { @regrown is not none }
 
 // Returns false, and changes nothing, if the move isn't allowed.
 pub fn History.make_move(edit self, edit race: Game, move: Move) -> Bool {
   match move {
-    :step(to) => {
-      // Only the player's steps can be taken back.
-      before: Game? = if race.turn == :you { race } else { none }
+    // Only the player's steps can be taken back.
+    :step(to) if race.turn == :you => {
+      before = race
       if not race.step(to) { return false }
-      if take before is some(position) { @earlier.push(position) }
+      @earlier.push(before)
     }
+    :step(to) => if not race.step(to) { return false }
     :cut(hedge) => {
       @regrown = race.cut(hedge) else return false
       @earlier.clear()
